@@ -1,0 +1,120 @@
+// One attempt at a street: where each zucchini is, who has had it, and the throws so far.
+import ./neighbors { Aim, Neighbor }
+import ./street { Heft, Street, Wish }
+import ./trip { Trip }
+
+// The street is lost when this many throws have come home.
+pub const max_homecomings = 3
+
+// A zucchini is in your basket unless it has a keeper. `known_to` has those who have thrown it on.
+pub data Zucchini { heft: Heft, keeper: Neighbor? = none, known_to: List<Neighbor> = [] }
+
+// `number` is the zucchini's place in the crop.
+pub data Turn { number: Int, trip: Trip }
+
+pub type Standing = playing | won | lost
+
+pub type Game {
+  pub readonly street: Street,
+  pub readonly crop: List<Zucchini>,
+  pub readonly turns: List<Turn>,
+}
+  // No zucchini is ever made, lost or changed in size.
+  claim @crop.size == @street.crop.size
+  claim every i, zucchini in @crop { zucchini.heft == @street.crop[i] }
+
+  // Nobody is left with a zucchini that they didn't wish for, or with two.
+  claim every zucchini in @crop {
+    if zucchini.keeper is some(neighbor) {
+      @street.wishes.has(Wish { neighbor, heft: zucchini.heft })
+    }
+  }
+  claim every i, one in @crop {
+    every j, other in @crop { i == j or one.keeper is none or one.keeper != other.keeper }
+  }
+
+pub fn Game.new(take street: Street) -> Game {
+  claim result.street == street and result.turns.is_empty()
+  claim every zucchini in result.crop { zucchini.keeper is none and zucchini.known_to.is_empty() }
+
+  crop = street.crop.map(heft => Zucchini { heft })
+  Game { street, crop, turns: [] }
+}
+
+// The numbers of the zucchini that you still have.
+pub fn Game.basket(self) -> List<Int> {
+  claim every number: Int {
+    result.has(number) == (0 <= number < @crop.size and @crop[number].keeper is none)
+  }
+
+  claim result.size + @crop.count(zucchini => zucchini.keeper is not none) == @street.crop.size
+
+  var numbers = List<Int>()
+  for number, zucchini in @crop {
+    if zucchini.keeper is none { numbers.push(number) }
+  }
+
+  numbers
+}
+
+pub fn Game.has_kept_one(self, neighbor: Neighbor) -> Bool {
+  @crop.any(zucchini => zucchini.keeper == neighbor)
+}
+
+// Those who have an unfilled wish for this size.
+pub fn Game.wanting(self, heft: Heft) -> List<Neighbor> {
+  claim every neighbor: Neighbor {
+    result.has(neighbor)
+      == (@street.wishes.has(Wish { neighbor, heft })
+        and every zucchini in @crop { zucchini.keeper != neighbor })
+  }
+
+  Neighbor.all.filter(neighbor => {
+    @street.wishes.has(Wish { neighbor, heft }) and not @has_kept_one(neighbor)
+  })
+}
+
+pub fn Game.homecomings(self) -> Int { @turns.count(turn => turn.trip.keeper() is none) }
+
+pub fn Game.standing(self) -> Standing {
+  claim (result == :won) == every zucchini in @crop { zucchini.keeper is not none }
+  claim (result == :lost) == (result != :won and @homecomings() >= 3)
+
+  if @crop.all(zucchini => zucchini.keeper is not none) { return :won }
+  if @homecomings() >= max_homecomings { :lost } else { :playing }
+}
+
+// What would become of this zucchini if you threw it now.
+pub fn Game.foresee(self, number: Int, aim: Aim) -> Trip {
+  require 0 <= number < @crop.size
+
+  zucchini = @crop[number]
+  trip.follow(@street, zucchini.heft, aim, @wanting(zucchini.heft), zucchini.known_to)
+}
+
+// Returns false, and changes nothing, if the game is over or that one isn't in your basket.
+pub fn Game.throw(edit self, number: Int, aim: Aim) -> Bool {
+  claim result == old (@standing() == :playing and @basket().has(number))
+  claim if not result { identical(self, old self) }
+  claim @street == old @street
+  claim every other, zucchini in old @crop { other == number or @crop[other] == zucchini }
+
+  spec journey = (old self).foresee(number, aim)
+  claim if result { @turns == old @turns + [Turn { number, trip: journey }] }
+  claim if result { @crop[number].keeper == journey.keeper() }
+
+  // Whoever throws it on remembers it, and nobody forgets.
+  claim if result {
+    every neighbor: Neighbor {
+      @crop[number].known_to.has(neighbor)
+        == ((old @crop[number].known_to).has(neighbor) or journey.was_thrown_by(neighbor))
+    }
+  }
+
+  if @standing() != :playing or not @basket().has(number) { return false }
+  made = @foresee(number, aim)
+  @crop[number].keeper = made.keeper()
+  @crop[number].known_to.append(made.passers())
+  @turns.push(Turn { number, trip: made })
+  true
+}
