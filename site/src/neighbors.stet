@@ -1,8 +1,14 @@
 // The people who live on the streets, and how each of them throws.
 
 // Degrees from straight up. A negative angle leans to the left.
-pub type Angle = Int where -75 <= it <= 75
-pub type Strength = Int where 25 <= it <= 90
+pub const widest_angle = 75
+pub type Angle = Int where -widest_angle <= it <= widest_angle
+
+pub const least_strength = 25
+pub type Strength = Int where least_strength <= it <= 90
+
+// You can't throw as hard as some of the neighbors, which is why you need them.
+pub const your_best_strength = 60
 
 pub data Aim { angle: Angle, strength: Strength }
 

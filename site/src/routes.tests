@@ -1,0 +1,41 @@
+import ./street { Wish }
+
+const relay_row = Street {
+  owners: [:you, :neighbor(:june), :neighbor(:mabel), :neighbor(:gus)],
+  wishes: [Wish { neighbor: :gus, heft: :medium }],
+  crop: [:medium],
+}
+
+const reach = Reach.of(relay_row, angles)
+
+test "every angle is tried, once" { expect angles.sorted() == List.filled_by(151, i => i - 75) }
+
+test "the search knows every spot that any throw of yours stops on" (aim: Aim) {
+  yours = Aim { ..aim, strength: min(aim.strength, 60) }
+  expect reach.aims.has((Heft.medium, flight.fly(relay_row, :medium, relay_row.home(), yours).rest))
+}
+
+test "each trip that's found really wins" {
+  trips = reach.good_trips(Game(relay_row), 0)
+  expect trips.size > 20
+  for found in trips {
+    var game = Game(relay_row)
+    expect game.throw(0, found.legs[0].aim) and game.standing() == :won
+  }
+}
+
+test "there's no way to win once the only neighbor in reach knows the zucchini" {
+  var game = Game(relay_row)
+  expect reach.can_win(game)
+  expect game.throw(0, Aim { angle: 25, strength: 48 })
+  expect game.turns[0].trip.ending == :returned(:june) and not reach.can_win(game)
+}
+
+test "a wish that's in the way has to be filled first" {
+  wishes = [Wish { neighbor: :june, heft: :medium }, Wish { neighbor: :gus, heft: :medium }]
+  var game = Game(Street { ..relay_row, wishes, crop: [:medium, :medium] })
+  firsts = reach.good_trips(game, 0)
+  expect firsts.all(found => found.keeper() == :june)
+  expect game.throw(0, firsts[0].legs[0].aim)
+  expect reach.good_trips(game, 1)[0].keeper() == :gus
+}
