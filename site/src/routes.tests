@@ -6,16 +6,20 @@ const relay_row = Street {
   crop: [:medium],
 }
 
-const reach = Reach.of(relay_row, angles)
-
 test "every angle is tried, once" { expect angles.sorted() == List.filled_by(151, i => i - 75) }
 
-test "the search knows every spot that any throw of yours stops on" (aim: Aim) {
-  yours = Aim { ..aim, strength: min(aim.strength, 60) }
-  expect reach.aims.has((Heft.medium, flight.fly(relay_row, :medium, relay_row.home(), yours).rest))
+test "the search knows every spot that any throw of yours stops on" {
+  reach = Reach.of(relay_row, angles)
+  for angle in -75..=75 {
+    for strength in 25..=60 {
+      rest = flight.fly(relay_row, :medium, relay_row.home(), Aim { angle, strength }).rest
+      expect reach.aims.has((Heft.medium, rest))
+    }
+  }
 }
 
 test "each trip that's found really wins" {
+  reach = Reach.of(relay_row, angles)
   trips = reach.good_trips(Game(relay_row), 0)
   expect trips.size > 20
   for found in trips {
@@ -25,6 +29,7 @@ test "each trip that's found really wins" {
 }
 
 test "there's no way to win once the only neighbor in reach knows the zucchini" {
+  reach = Reach.of(relay_row, angles)
   var game = Game(relay_row)
   expect reach.can_win(game)
   expect game.throw(0, Aim { angle: 25, strength: 48 })
@@ -32,6 +37,7 @@ test "there's no way to win once the only neighbor in reach knows the zucchini" 
 }
 
 test "a wish that's in the way has to be filled first" {
+  reach = Reach.of(relay_row, angles)
   wishes = [Wish { neighbor: :june, heft: :medium }, Wish { neighbor: :gus, heft: :medium }]
   var game = Game(Street { ..relay_row, wishes, crop: [:medium, :medium] })
   firsts = reach.good_trips(game, 0)

@@ -56,3 +56,7 @@ pub fn Street.home(self) -> Spot {
 pub fn Street.fences(self) -> List<Int> {
   List.filled_by(@owners.size - 1, i => (i + 1) * @yard_width())
 }
+
+pub fn Street.wish_of(self, neighbor: Neighbor) -> Heft? {
+  @wishes.first_where(wish => wish.neighbor == neighbor)?.heft
+}
