@@ -4,14 +4,15 @@
 
 :root {
   --ink: #2c2a33;
+  --background: light-dark(#faf5e6, #1a1f18);
+  --font-size: 1rem;
   --radius: 0.7rem;
   --font-heading: "Iowan Old Style", "Palatino Linotype", Palatino, Georgia, serif;
 }
 
-body { background: light-dark(#faf5e6, #1a1f18) }
 main { max-width: 1240px; margin: auto; padding: 0.75rem 1.25rem 2rem }
 
-.stage { display: block; width: 100% }
+.stage { display: block; width: 100%; cursor: crosshair; touch-action: none; user-select: none }
 
 .board {
   overflow: hidden;
@@ -19,3 +20,16 @@ main { max-width: 1240px; margin: auto; padding: 0.75rem 1.25rem 2rem }
   border-radius: 1rem;
   background: var(--card);
 }
+
+main > header { display: flex; flex-wrap: wrap; gap: 0.25rem 1.25rem; align-items: center; margin-bottom: 0.6rem }
+hgroup { display: flex; flex: 1; flex-wrap: wrap; gap: 0 1rem; align-items: baseline }
+h1 { margin: 0; color: var(--primary-text); font-size: 1.7rem; font-style: italic; white-space: nowrap }
+hgroup h2 { margin: 0; font-size: 1.15rem; white-space: nowrap }
+
+.homecomings { display: flex; gap: 0.2rem; align-items: center; margin: 0; font-size: 0.85rem }
+.homecomings span { display: flex; color: var(--muted-foreground); opacity: 0.45 }
+.homecomings span:first-of-type { margin-left: 0.3rem }
+.homecomings .used { color: var(--destructive); opacity: 1 }
+
+.news { min-height: 1.5em; margin: 0.65rem 0; text-align: center }
+.vegetable-icon { width: 4.2rem; height: 2rem }

@@ -1,5 +1,6 @@
 // The sentences that the page builds.
 import ./neighbors { Aim }
+import ./trip { Trip }
 
 pub fn angle(degrees: Int) -> Text {
   if degrees == 0 { return "straight up" }
@@ -7,3 +8,27 @@ pub fn angle(degrees: Int) -> Text {
 }
 
 pub fn aim(throw: Aim) -> Text { "{angle(throw.angle)}, {throw.strength}" }
+
+// Tells a trip from start to finish.
+pub fn story(made: Trip) -> Text {
+  passers = list(made.passers().map(neighbor => neighbor.title))
+  start = if passers.is_empty() {
+    "You threw the {made.heft.name} one."
+  } else {
+    "{passers} threw the {made.heft.name} one on."
+  }
+
+  match made.ending {
+    :kept(neighbor) => "{start} {neighbor.title} kept it."
+    :returned(neighbor) => "{start} {neighbor.title} got it a second time, and sent it home."
+    :landed_home => "{start} It landed in your own yard."
+  }
+}
+
+pub fn list(names: [Text]) -> Text {
+  if names.size < 2 { return names.join("") }
+  "{names[..names.size - 1].join(", ")} and {names[names.size - 1]}"
+}
+
+expect list(["Gus"]) == "Gus"
+expect list(["Gus", "June", "Otto"]) == "Gus, June and Otto"

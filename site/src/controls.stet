@@ -1,0 +1,74 @@
+// The basket, the sliders and the buttons under the street.
+import icons { Icon }
+import ./art/vegetable { VegetableIcon }
+import ./neighbors { least_strength, widest_angle, your_best_strength }
+import ./session
+import ./words
+
+pub view Controls() {
+  <div class="controls">
+    <Basket/>
+    <AimSliders/>
+    <button class="primary throw" disabled={not session.can_throw} on.click={session.throw()}>
+      "Throw"
+    </button>
+    <div class="extras">
+      <button
+        class="ghost"
+        disabled={session.game.turns.is_empty()}
+        on.click={session.start_over()}
+      >
+        <Icon name={icons.rotate_ccw}/>"Start over"
+      </button>
+    </div>
+  </div>
+}
+
+view Basket() {
+  <div class="basket" role="group" aria-label="Your basket">
+    for number in session.game.basket() {
+      heft = session.game.crop[number].heft
+      <button
+        class="plain"
+        aria-label="Zucchini {number + 1}, {heft.name}"
+        aria-pressed={number == session.chosen}
+        disabled={not session.can_throw}
+        on.click={session.choose(number)}
+      >
+        <VegetableIcon heft={heft}/>
+        {heft.name}
+      </button>
+    }
+    if session.game.basket().is_empty() { <p>"The basket is empty."</p> }
+  </div>
+}
+
+view AimSliders() {
+  (angle, strength) = (Int(session.aim.angle), Int(session.aim.strength))
+
+  <label>
+    <span>"Angle " <b>{words.angle(angle)}</b></span>
+    <input
+      type="range"
+      aria-label="Angle"
+      aria-valuetext={words.angle(angle)}
+      min={-widest_angle}
+      max={widest_angle}
+      value={angle}
+      disabled={not session.can_throw}
+      on.input={session.set_aim(value, session.aim.strength)}
+    />
+  </label>
+  <label>
+    <span>"Strength " <b>"{strength}"</b></span>
+    <input
+      type="range"
+      aria-label="Strength"
+      min={least_strength}
+      max={your_best_strength}
+      value={strength}
+      disabled={not session.can_throw}
+      on.input={session.set_aim(session.aim.angle, value)}
+    />
+  </label>
+}
