@@ -12,7 +12,6 @@
 
 main { max-width: 1240px; margin: auto; padding: 0.75rem 1.25rem 2rem }
 
-.stage { display: block; width: 100%; cursor: crosshair; touch-action: none; user-select: none }
 
 .board {
   overflow: hidden;

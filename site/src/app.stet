@@ -17,10 +17,12 @@ view Page() {
     </header>
     <div class="board">
       <Stage/>
-      <Plates game={session.game}/>
+      <Plates/>
     </div>
     <p class="news" role="status">
-      if session.game.turns.last() is some(turn) {
+      if session.playback is not none {
+        "There it goes…"
+      } else if session.game.turns.last() is some(turn) {
         {words.story(turn.trip)}
       } else {
         {session.game.street.advice}

@@ -1,4 +1,4 @@
-import test_tabs { css, open_tab }
+import test_tabs { becomes_true, css, open_tab, wait }
 import ./playing { aim_of, basket, news, notes, place_of, set_aim, throw }
 
 with test_tabs
@@ -16,6 +16,7 @@ test "a throw is passed along to someone who wants it" {
   tab = open_tab("/")
   expect basket(tab) == ["medium", "small"]
   tab.click("Throw")
+  wait(10s)
   expect news(tab) == "Gus threw the medium one on. Mabel kept it."
   expect notes(tab) == ["Wants a small one", "1 in the basket", "Wants none", "Has a medium one"]
   expect basket(tab) == ["small"] and tab.count(css(".trail")) == 2
@@ -48,22 +49,87 @@ test "dragging in the street aims, and doesn't throw" {
   tab = open_tab("/")
 
   // Your hand is at (450, -54), and the arrow is three long for each point of strength.
-  tab.point_at(css(".stage"), 450.0, -174.0)
+  tab.point_at(css(".street"), 450.0, -174.0)
   tab.pointer_down()
   expect aim_of(tab) == "0 40"
-  tab.point_at(css(".stage"), 360.0, -174.0)
+  tab.point_at(css(".street"), 360.0, -174.0)
   tab.pointer_up()
   expect aim_of(tab) == "-37 50"
-  tab.point_at(css(".stage"), 900.0, -300.0)
+  tab.point_at(css(".street"), 900.0, -300.0)
   expect aim_of(tab) == "-37 50" and basket(tab).size == 2
 }
 
 test "a second finger doesn't take over the aim, and an interrupted touch lets go" {
   tab = open_tab("/")
-  tab.finger_down(css(".stage"), 450.0, -174.0)
-  tab.finger_down(css(".stage"), 900.0, -300.0, finger: 2)
+  tab.finger_down(css(".street"), 450.0, -174.0)
+  tab.finger_down(css(".street"), 900.0, -300.0, finger: 2)
   expect aim_of(tab) == "0 40"
   tab.cancel_touch()
-  tab.finger_down(css(".stage"), 540.0, -174.0, finger: 3)
+  tab.finger_down(css(".street"), 540.0, -174.0, finger: 3)
   expect aim_of(tab) == "37 50"
+}
+
+test "a trip is played back, and the page doesn't give away how it ends" {
+  tab = open_tab("/")
+  tab.click("Throw")
+  expect becomes_true(3s, () => tab.is_visible("Fastball!"))
+  expect 600.0 < place_of(tab, ".traveler").0 < 900.0
+  expect notes(tab) == ["Wants a small one", "1 in the basket", "Wants none", "Wants a medium one"]
+  expect becomes_true(3s, () => tab.is_visible("Lovely, for my chutney!"))
+  expect place_of(tab, ".traveler").0 > 900.0 and news(tab) == "There it goes…"
+  wait(2s)
+  expect tab.count(css(".wish.small")) == 1 and tab.count(css(".wish")) == 1
+  expect tab.count(css(".heart")) == 1 and place_of(tab, ".traveler") == (450.0, 54.0)
+}
+
+test "the picture always has every zucchini, once" {
+  tab = open_tab("/")
+  tab.set_frame_rate(10)
+  always(
+    () => tab.count(css(".street .zucchini")) == 2,
+    () => {
+      tab.click("Zucchini 2, small")
+      tab.click("Throw")
+      expect becomes_true(15s, () => tab.count(css(".balloon")) == 1)
+      wait(3s)
+      set_aim(tab, -30, 44)
+      tab.click("Throw")
+      wait(6s)
+      throw(tab, 30, 44)
+    },
+  )
+
+  expect basket(tab) == []
+}
+
+test "pressing Throw again during a trip does nothing" {
+  tab = open_tab("/")
+  tab.double_click("Throw")
+  wait(1s)
+  tab.press("enter")
+  wait(20s)
+  expect basket(tab) == ["small"] and tab.is_visible("Came home: 0 of 3")
+}
+
+test "starting over during a trip puts everything back" {
+  tab = open_tab("/")
+  tab.click("Throw")
+  wait(2s)
+  tab.click("Start over")
+  wait(10s)
+  expect basket(tab) == ["medium", "small"] and tab.count(css(".heart")) == 0
+  throw(tab, 30, 44)
+  expect basket(tab) == ["small"]
+}
+
+test "those who have had a zucchini are marked while you hold it, and send it home" {
+  tab = open_tab("/")
+  throw(tab, -30, 44)
+  expect tab.count(css(".street .watchful")) == 1
+  expect tab.texts(css(".plates .habit")) == ["has seen it", "48° right, 62", "22° right, 54"]
+  tab.click("Zucchini 2, small")
+  expect tab.count(css(".watchful")) == 0
+  tab.click("Zucchini 1, medium")
+  throw(tab, -30, 50)
+  expect news(tab) == "You threw the medium one. Walt got it a second time, and sent it home."
 }

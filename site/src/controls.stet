@@ -9,13 +9,14 @@ pub view Controls() {
   <div class="controls">
     <Basket/>
     <AimSliders/>
-    <button class="primary throw" disabled={not session.can_throw} on.click={session.throw()}>
+    // This isn't `disabled`, so that it keeps the focus during a trip.
+    <button class="primary throw" aria-disabled={not session.can_throw} on.click={session.throw()}>
       "Throw"
     </button>
     <div class="extras">
       <button
         class="ghost"
-        disabled={session.game.turns.is_empty()}
+        disabled={session.game.turns.is_empty() and session.can_throw}
         on.click={session.start_over()}
       >
         <Icon name={icons.rotate_ccw}/>"Start over"
@@ -26,7 +27,7 @@ pub view Controls() {
 
 view Basket() {
   <div class="basket" role="group" aria-label="Your basket">
-    for number in session.game.basket() {
+    for number in session.basket {
       heft = session.game.crop[number].heft
       <button
         class="plain"
@@ -39,7 +40,7 @@ view Basket() {
         {heft.name}
       </button>
     }
-    if session.game.basket().is_empty() { <p>"The basket is empty."</p> }
+    if session.basket.is_empty() { <p>"The basket is empty."</p> }
   </div>
 }
 
@@ -55,7 +56,6 @@ view AimSliders() {
       min={-widest_angle}
       max={widest_angle}
       value={angle}
-      disabled={not session.can_throw}
       on.input={session.set_aim(value, session.aim.strength)}
     />
   </label>
@@ -67,7 +67,6 @@ view AimSliders() {
       min={least_strength}
       max={your_best_strength}
       value={strength}
-      disabled={not session.can_throw}
       on.input={session.set_aim(session.aim.angle, value)}
     />
   </label>

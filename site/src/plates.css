@@ -18,3 +18,4 @@ li + li { box-shadow: -1px 0 var(--border) }
 .habit { margin-left: 0.4em; font-size: 0.75rem; color: var(--muted-foreground); white-space: nowrap }
 .note { display: block; color: var(--muted-foreground) }
 .wanting { color: var(--primary-text); font-weight: 600 }
+.watchful { color: var(--destructive); font-weight: 600 }

@@ -3,9 +3,12 @@ import ./art/looks
 import ./art/people { Portrait }
 import ./game { Game }
 import ./neighbors { Neighbor }
+import ./session
 import ./words
 
-pub view Plates(game: Game) {
+pub view Plates() {
+  game = session.game
+
   <ul class="plates" aria-label="Who lives here">
     for yard, owner in game.street.owners key yard {
       <li style.border-color={looks.of(owner).color}>
@@ -14,7 +17,7 @@ pub view Plates(game: Game) {
           match owner {
             :you => {
               <b>"You"</b>
-              <span class="note">"{game.basket().size} in the basket"</span>
+              <span class="note">"{session.basket.size} in the basket"</span>
             }
             :neighbor(neighbor) => <NeighborPlate game={game} neighbor={neighbor}/>
           }
@@ -26,7 +29,11 @@ pub view Plates(game: Game) {
 
 view NeighborPlate(game: Game, neighbor: Neighbor) {
   <b>{neighbor.title}</b>
-  <span class="habit">{words.aim(neighbor.aim())}</span>
+  if session.is_known_to(neighbor) {
+    <span class="habit watchful">"has seen it"</span>
+  } else {
+    <span class="habit">{words.aim(neighbor.aim())}</span>
+  }
   if game.street.wish_of(neighbor) is some(heft) {
     if game.has_kept_one(neighbor) {
       <span class="note">"Has a {heft.name} one"</span>

@@ -9,6 +9,7 @@ pub fn set_aim(tab: BrowserTab, angle: Int, strength: Int) {
 pub fn throw(tab: BrowserTab, angle: Int, strength: Int) {
   set_aim(tab, angle, strength)
   tab.click("Throw")
+  tab.click("Skip")
 }
 
 pub fn aim_of(tab: BrowserTab) -> Text { "{tab.value("Angle")} {tab.value("Strength")}" }

@@ -1,32 +1,84 @@
 // The street that's being played, and what you're about to do on it.
 import ./aiming
 import ./game { Game }
+import ./neighbors { Neighbor }
+import ./script { Beat, Cursor, Script }
 import ./street { Heft }
 import ./town
 
-pub var game = Game(town.streets[0])
+// A throw is settled the moment that it's made, and then played back. Until that's over, the page
+// shows the game as it was before.
+pub data Playback { before: Game, script: Script }
+
+var settled = Game(town.streets[0])
+pub var playback: Playback? = none
+pub var cursor = Cursor {}
 pub var aim = aiming.to_begin(town.streets[0])
 
-// The number of the zucchini in your hand.
+// The number of the zucchini that's in your hand, or on its trip.
 pub var chosen = 0
 
-pub live can_throw = @game.standing() == :playing
-pub live chosen_heft: Heft = @game.crop[@chosen].heft
+pub live game: Game = @playback?.before else @settled
+pub live can_throw = @playback is none and @settled.standing() == :playing
+pub live chosen_heft: Heft = @settled.crop[@chosen].heft
 
-pub fn set_aim(angle: Int, strength: Int) {
-  if @can_throw { @aim = aiming.within_limits(angle, strength) }
+// What's in the basket, which leaves out one that's on its trip.
+pub live basket = @game.basket().filter(number => @playback is none or number != @chosen)
+
+live beat_count = @cursor.index + 1
+
+pub live beats_begun: List<Beat> = if @playback is some(playback) {
+  playback.script.beats[..@beat_count].list()
+} else {
+  []
 }
 
+// Whether this neighbor would send the chosen zucchini home.
+pub fn is_known_to(neighbor: Neighbor) -> Bool {
+  zucchini = @game.crop[@chosen]
+  zucchini.keeper is none and zucchini.known_to.has(neighbor)
+}
+
+pub fn set_aim(angle: Int, strength: Int) { @aim = aiming.within_limits(angle, strength) }
+
 pub fn choose(number: Int) {
-  if @can_throw and @game.basket().has(number) { @chosen = number }
+  if @can_throw and @basket.has(number) { @chosen = number }
 }
 
 pub fn throw() {
-  if not @game.throw(@chosen, @aim) { return }
-  if not @game.basket().has(@chosen) { @chosen = @game.basket().first() else @chosen }
+  before = @settled
+  if not @can_throw or not @settled.throw(@chosen, @aim) { return }
+  made = @settled.turns[before.turns.size].trip
+  @cursor = Cursor {}
+  @playback = Playback { before, script: script.of_trip(before.street, made) }
+}
+
+task play_back {
+  run while @playback is not none
+
+  var last_frame = await Window.next_frame()
+  loop {
+    now = await Window.next_frame()
+    playing = @playback else return
+
+    // A hidden tab gets no frames, so a long gap counts as a short one.
+    seconds = min(now - last_frame, 100.0) / 1000.0
+    last_frame = now
+    if playing.script.advance(@cursor, seconds) is some(next) {
+      @cursor = next
+    } else {
+      finish_trip()
+    }
+  }
+}
+
+pub fn finish_trip() {
+  @playback = none
+  if not @basket.has(@chosen) { @chosen = @basket.first() else @chosen }
 }
 
 pub fn start_over() {
-  @game = Game(@game.street)
+  @settled = Game(@settled.street)
+  @playback = none
   @chosen = 0
 }

@@ -1,7 +1,8 @@
 // The picture of the street, in which you drag to aim.
+import icons { Icon }
+import ./actors { People, Speech, Trails, Traveler }
 import ./aiming
-import ./art/arcs { AimArrow, Forecast, Trail }
-import ./art/people { Figure }
+import ./art/arcs { AimArrow, Forecast }
 import ./art/scenery { Backdrop, Yards, sky_height, soil_depth }
 import ./flight
 import ./session
@@ -9,12 +10,26 @@ import ./street
 import ./vector { Vector }
 
 pub view Stage() {
+  <div class="stage">
+    <div class="world">
+      <Picture/>
+      <Speech/>
+    </div>
+    if session.playback is not none {
+      <button class="skip small" on.click={session.finish_trip()}>
+        <Icon name={icons.fast_forward}/>"Skip"
+      </button>
+    }
+  </div>
+}
+
+view Picture() {
   // The pointer that's aiming. A second finger is ignored.
   var dragger: Int? = none
   live plan = session.game.street
 
   <svg
-    class="stage"
+    class="street"
     viewBox="0 {-sky_height} {street.width} {sky_height + soil_depth}"
     role="img"
     aria-label="The street"
@@ -29,22 +44,15 @@ pub view Stage() {
   >
     <Backdrop plan={@plan}/>
     <Yards plan={@plan}/>
-    if session.game.turns.last() is some(turn) {
-      for i, leg in turn.trip.legs key i {
-        <Trail
-          points={flight.fly(@plan, turn.trip.heft, leg.from, leg.aim).path}
-          thrower={leg.thrower}
-        />
-      }
-    }
-    for yard, owner in @plan.owners key yard {
-      <g transform="translate({@plan.middle_of(yard)})"><Figure person={owner}/></g>
-    }
+    <Trails/>
     if session.can_throw { <YourAim/> }
+    <People/>
+    <Traveler/>
   </svg>
 }
 
 fn aim_at(event: PointerEvent) {
+  if not session.can_throw { return }
   scale = F64(street.width) / event.width
   pointer = Vector { x: event.x * scale, y: F64(sky_height) - event.y * scale }
   aim = aiming.from_arrow(pointer - flight.release_point(session.game.street.home()))
@@ -54,12 +62,10 @@ fn aim_at(event: PointerEvent) {
 view YourAim() {
   plan = session.game.street
   hand = flight.release_point(plan.home())
+  flown = flight.fly(plan, session.chosen_heft, plan.home(), session.aim)
 
   <g class="your-aim">
-    <Forecast
-      flown={flight.fly(plan, session.chosen_heft, plan.home(), session.aim)}
-      thrower={:you}
-    />
     <AimArrow from={hand} to={hand + aiming.arrow(session.aim)}/>
+    <Forecast flown={flown} thrower={:you}/>
   </g>
 }

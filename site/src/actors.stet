@@ -1,0 +1,123 @@
+// The parts of the picture that move: the people, the zucchini and their trails.
+import ./art/arcs { Trail }
+import ./art/people { Figure }
+import ./art/scenery { sky_height, soil_depth }
+import ./art/trinkets { Balloon, Basket, Heart, WatchfulEye, WishBubble }
+import ./art/vegetable { Vegetable }
+import ./cast { Actor }
+import ./flight
+import ./neighbors { Neighbor }
+import ./script
+import ./session
+import ./street
+import ./vector { Vector }
+
+live actors = List.filled_by(session.game.street.owners.size, yard => {
+  cast.actor(session.game.street, yard, session.beats_begun, session.aim.angle)
+})
+
+pub view People() {
+  game = session.game
+  waiting = session.basket.filter(number => number != session.chosen)
+
+  <g transform="translate({game.street.home().x - 62})">
+    <Basket hefts={waiting.map(number => game.crop[number].heft)}/>
+  </g>
+  for yard, actor in @actors key yard { <Person actor={actor}/> }
+}
+
+view Person(actor: Actor) {
+  <g class="person" style.translate="{actor.x}px {-actor.height}px">
+    <g transform="scale({actor.facing} 1)">
+      <Figure person={actor.person} pose={actor.pose} mood={actor.mood}/>
+    </g>
+    if actor.person is :neighbor(neighbor) { <Belongings neighbor={neighbor}/> }
+  </g>
+}
+
+// What a neighbor has kept, and what's on their mind.
+view Belongings(neighbor: Neighbor) {
+  game = session.game
+  kept = game.crop.first_where(zucchini => zucchini.keeper == neighbor)
+
+  if kept is some(zucchini) {
+    <g class="zucchini" transform="translate(0 -30) rotate(-14)">
+      <Vegetable heft={zucchini.heft}/>
+    </g>
+  }
+
+  // A speech bubble takes the place of the rest.
+  if session.beats_begun.last()?.actor == :neighbor(neighbor) { return }
+
+  is_watchful = session.is_known_to(neighbor)
+
+  if is_watchful { <WatchfulEye/> }
+  if kept is none and game.street.wish_of(neighbor) is some(heft) {
+    <g transform="translate({if is_watchful { 14 } else { 0 }} {if is_watchful { -18 } else { 0 }})">
+      <WishBubble heft={heft}/>
+    </g>
+  } else if kept is not none and not is_watchful {
+    <Heart/>
+  }
+}
+
+// The zucchini that's in your hand, or on its trip.
+pub view Traveler() {
+  if session.playback is some(playback) {
+    (script, cursor) = (playback.script, session.cursor)
+    position = script.position(cursor)
+    <Zucchini position={position} spin={script.spin(cursor)}>
+      if script.beats[cursor.index].deed == :floating_home { <Balloon/> }
+    </Zucchini>
+
+    // This points at one that has gone out of the top of the picture.
+    if position.y > F64(sky_height) {
+      <path transform="translate({position.x} {-sky_height})" d="M0 4l9 14h-18z" fill="#22693a"/>
+    }
+  } else if session.basket.has(session.chosen) {
+    <Zucchini position={flight.release_point(session.game.street.home())} spin={-80.0}/>
+  }
+}
+
+view Zucchini(position: Vector, spin: F64, children: view()) {
+  <g class="zucchini traveler" transform="translate({arcs.at(position)})">
+    children()
+    <g transform="rotate({spin.to_fixed(0)})"><Vegetable heft={session.chosen_heft}/></g>
+  </g>
+}
+
+// The trip that's being played back, or else the last one.
+pub view Trails() {
+  if session.playback is not none {
+    for i, beat in session.beats_begun key i {
+      :throwing(flown) = beat.deed else continue
+      progress = if i + 1 < session.beats_begun.size { 1.0 } else { session.cursor.progress }
+      <Trail points={script.path_so_far(flown, progress).list()} thrower={beat.actor}/>
+    }
+  } else if session.game.turns.last() is some(turn) {
+    for i, leg in turn.trip.legs key i {
+      flown = flight.fly(session.game.street, turn.trip.heft, leg.from, leg.aim)
+      <Trail points={flown.path} thrower={leg.thrower}/>
+    }
+  }
+}
+
+pub view Speech() {
+  beat = session.beats_begun.last() else return
+  remark = cast.remark(beat) else return
+  speaker = @actors.first_where(actor => actor.person == beat.actor) else return
+  across = F64(speaker.x) * 100.0 / F64(street.width)
+  up = F64(soil_depth + speaker.height + 96) * 100.0 / F64(soil_depth + sky_height)
+
+  // The bubble slides to one side near the ends of the street, so that it's never cut off.
+  <p
+    class="speech"
+    key={remark.text()}
+    style.left="{across}%"
+    style.bottom="{up}%"
+    style.translate="{-across}% 0"
+  >
+    {remark}
+    <span style.left="clamp(1em, {across}%, 100% - 1em)"></span>
+  </p>
+}
