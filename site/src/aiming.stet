@@ -1,6 +1,7 @@
 // Turns what your hand does into a throw that you're able to make.
+import ./flight
 import ./neighbors { Aim, least_strength, widest_angle, your_best_strength }
-import ./street { Street }
+import ./street { Across, Street }
 import ./vector { Vector }
 
 // The arrow that you drag is this long for each point of strength.
@@ -32,6 +33,11 @@ pub fn from_arrow(dragged: Vector) -> Aim {
 // An easy lob toward the longer part of the street.
 pub fn to_begin(plan: Street) -> Aim {
   Aim { angle: if plan.home().x <= street.width / 2 { 30 } else { -30 }, strength: 44 }
+}
+
+// The binoculars begin where that lob would stop, which shows what they're for.
+pub fn first_peek(plan: Street) -> Across {
+  flight.fly(plan, plan.crop[0], plan.home(), to_begin(plan)).rest.x
 }
 
 test "dragging to an arrow's tip gives its aim" (aim: Aim) {

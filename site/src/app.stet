@@ -1,6 +1,7 @@
 import icons { Icon }
 import ./controls { Controls }
 import ./game { max_homecomings }
+import ./peek { PeekBar }
 import ./plates { Plates }
 import ./session
 import ./stage { Stage }
@@ -17,6 +18,7 @@ view Page() {
     </header>
     <div class="board">
       <Stage/>
+      <PeekBar/>
       <Plates/>
     </div>
     <p class="news" role="status">

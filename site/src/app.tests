@@ -1,4 +1,4 @@
-import test_tabs { becomes_true, css, open_tab, wait }
+import test_tabs { BrowserTab, becomes_true, css, open_tab, wait }
 import ./playing { aim_of, basket, news, notes, place_of, set_aim, throw }
 
 with test_tabs
@@ -132,4 +132,36 @@ test "those who have had a zucchini are marked while you hold it, and send it ho
   tab.click("Zucchini 1, medium")
   throw(tab, -30, 50)
   expect news(tab) == "You threw the medium one. Walt got it a second time, and sent it home."
+}
+
+fn peek(tab: BrowserTab, x: Int) -> Text {
+  tab.type("Peek along the street", "{x}")
+  tab.texts(css(".caption")).join("")
+}
+
+test "the binoculars say what each yard's owner would do with the one in your hand" {
+  tab = open_tab("/")
+  expect peek(tab, 100) == "From here, Walt's throw ends in this same yard."
+  expect peek(tab, 300) == "Nothing can stop here."
+  expect peek(tab, 400) == "This is your own yard."
+  expect peek(tab, 1000) == "Mabel would keep this medium one."
+  expect tab.count(css(".peeked .pin")) == 0
+
+  // Gus's throw leaves at 461 across and 415 up, so it flies 470 and then skips a little.
+  expect peek(tab, 630) == "From here, Gus's throw ends in Mabel's yard."
+  expect 1100.0 < place_of(tab, ".peeked .pin").0 < 1160.0
+
+  tab.click("Zucchini 2, small")
+  expect peek(tab, 100) == "Walt would keep this small one."
+  throw(tab, 30, 44)
+  expect peek(tab, 630) == "Gus has seen this one, and would send it home."
+}
+
+test "the binoculars go to the place that's pressed" {
+  tab = open_tab("/")
+  (picture, slider) = (tab.bounding_box(css(".street")), tab.bounding_box(css(".peek input")))
+  tab.point_at(css(".peek input"), picture.x - slider.x + picture.width * 0.9, 15.0)
+  tab.pointer_down()
+  tab.pointer_up()
+  expect 1077 <= (tab.value("Peek along the street").to_int() else 0) <= 1083
 }

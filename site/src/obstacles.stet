@@ -1,5 +1,5 @@
 // The solid parts of a street. The pictures are drawn from these same measurements.
-import ./street { Prop, Street }
+import ./street { Across, Prop, PropKind, Spot, Street }
 import ./vector { Vector }
 
 pub const fence_height = 58.0
@@ -69,4 +69,27 @@ fn block(x: F64, half_width: F64, left_top: F64, right_top: F64, top: Surface) -
   left_wall = post(x - half_width + board, left_top)
   right_wall = post(x + half_width - board, right_top)
   [Obstacle { left: left_wall.right, right: right_wall.right, surface: top }, left_wall, right_wall]
+}
+
+// Where a zucchini would lie at x. That's none if a shed, a fence or a wall is in the way.
+pub fn resting_place(plan: Street, x: Across, radius: F64) -> Spot? {
+  prop = plan.props.first_where(prop => F64((prop.x - x).abs()) <= half_width(prop.kind) - board)
+  if prop?.kind is some(:shed_left | :shed_right) { return none }
+  if prop?.kind == :trampoline {
+    return Spot { x, height: trampoline_height.to_int_clamped() }
+  }
+
+  middle = Vector { x: F64(x), y: radius }
+  is_blocked = of_street(plan).any(solid => {
+    solid.surface == :wood
+      and (middle - solid.nearest_point(middle)).length() < solid.radius + radius - 0.5
+  })
+
+  if is_blocked { none } else { Spot { x } }
+}
+
+table half_width(kind: PropKind) -> F64 {
+  :shed_left or :shed_right => shed_half_width
+  :trampoline               => trampoline_half_width
+  :tree or :tall_fence      => 0.0
 }

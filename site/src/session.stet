@@ -15,6 +15,8 @@ pub var playback: Playback? = none
 pub var cursor = Cursor {}
 pub var aim = aiming.to_begin(town.streets[0])
 
+pub var peek_x = aiming.first_peek(town.streets[0])
+
 // The number of the zucchini that's in your hand, or on its trip.
 pub var chosen = 0
 
@@ -40,6 +42,8 @@ pub fn is_known_to(neighbor: Neighbor) -> Bool {
 }
 
 pub fn set_aim(angle: Int, strength: Int) { @aim = aiming.within_limits(angle, strength) }
+
+pub fn peek_at(x: Int) { @peek_x = x.clamp(0, street.width - 1) }
 
 pub fn choose(number: Int) {
   if @can_throw and @basket.has(number) { @chosen = number }

@@ -5,6 +5,7 @@ import ./aiming
 import ./art/arcs { AimArrow, Forecast }
 import ./art/scenery { Backdrop, Yards, sky_height, soil_depth }
 import ./flight
+import ./peek { PeekedThrow }
 import ./session
 import ./street
 import ./vector { Vector }
@@ -45,8 +46,11 @@ view Picture() {
     <Backdrop plan={@plan}/>
     <Yards plan={@plan}/>
     <Trails/>
-    if session.can_throw { <YourAim/> }
     <People/>
+    if session.can_throw {
+      <PeekedThrow/>
+      <YourAim/>
+    }
     <Traveler/>
   </svg>
 }

@@ -1,5 +1,7 @@
 // The sentences that the page builds.
 import ./neighbors { Aim }
+import ./outlook { Outlook }
+import ./street { Heft }
 import ./trip { Trip }
 
 pub fn angle(degrees: Int) -> Text {
@@ -22,6 +24,24 @@ pub fn story(made: Trip) -> Text {
     :kept(neighbor) => "{start} {neighbor.title} kept it."
     :returned(neighbor) => "{start} {neighbor.title} got it a second time, and sent it home."
     :landed_home => "{start} It landed in your own yard."
+  }
+}
+
+pub fn prediction(seen: Outlook, heft: Heft) -> Text {
+  match seen {
+    :blocked => "Nothing can stop here."
+    :yours => "This is your own yard."
+    :kept(neighbor) => "{neighbor.title} would keep this {heft.name} one."
+    :returned(neighbor) => "{neighbor.title} has seen this one, and would send it home."
+    :thrown(thrower, _, finder) => {
+      yard = match finder {
+        :you => "your yard"
+        :neighbor(neighbor) if neighbor == thrower => "this same yard"
+        :neighbor(neighbor) => "{neighbor.title}'s yard"
+      }
+
+      "From here, {thrower.title}'s throw ends in {yard}."
+    }
   }
 }
 

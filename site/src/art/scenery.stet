@@ -6,7 +6,7 @@ import ../vector
 import ./looks
 
 pub const sky_height = 430
-pub const soil_depth = 26
+pub const soil_depth = 16
 
 pub view Backdrop(plan: Street) {
   <linearGradient id="sky" x2="0" y2="1">
@@ -64,7 +64,7 @@ pub view Yards(plan: Street) {
     }
     <rect x="-5" width={street.width + 10} height={soil_depth + 5} fill="#6fae45"/>
   </g>
-  <path class="turf" d="M0 9H1200M17 18H1200"/>
+  <path class="turf" d="M0 8H1200"/>
 }
 
 // The rest of a fence, which runs back toward the houses.
