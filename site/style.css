@@ -14,6 +14,7 @@ main { max-width: 1240px; margin: auto; padding: 0.75rem 1.25rem 2rem }
 
 
 .board {
+  position: relative;
   overflow: hidden;
   border: 2px solid var(--ink);
   border-radius: 1rem;

@@ -5,6 +5,7 @@ import ./peek { PeekBar }
 import ./plates { Plates }
 import ./session
 import ./stage { Stage }
+import ./verdict { Verdict }
 import ./words
 
 view Page() {
@@ -20,6 +21,7 @@ view Page() {
       <Stage/>
       <PeekBar/>
       <Plates/>
+      <Verdict/>
     </div>
     <p class="news" role="status">
       if session.playback is not none {

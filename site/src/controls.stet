@@ -14,11 +14,10 @@ pub view Controls() {
       "Throw"
     </button>
     <div class="extras">
-      <button
-        class="ghost"
-        disabled={session.game.turns.is_empty() and session.can_throw}
-        on.click={session.start_over()}
-      >
+      <button class="ghost" disabled={not session.can_undo} on.click={session.undo()}>
+        <Icon name={icons.undo_2}/>"Undo"
+      </button>
+      <button class="ghost" on.click={session.start_over()}>
         <Icon name={icons.rotate_ccw}/>"Start over"
       </button>
     </div>

@@ -1,8 +1,10 @@
 // The street that's being played, and what you're about to do on it.
+import extra/undo as undoing
 import ./aiming
 import ./game { Game }
 import ./neighbors { Neighbor }
 import ./script { Beat, Cursor, Script }
+import ./stars
 import ./street { Heft }
 import ./town
 
@@ -11,6 +13,8 @@ import ./town
 pub data Playback { before: Game, script: Script }
 
 var settled = Game(town.streets[0])
+var history = undoing.History<Game>.new()
+var was_aided = false
 pub var playback: Playback? = none
 pub var cursor = Cursor {}
 pub var aim = aiming.to_begin(town.streets[0])
@@ -22,6 +26,8 @@ pub var chosen = 0
 
 pub live game: Game = @playback?.before else @settled
 pub live can_throw = @playback is none and @settled.standing() == :playing
+pub live can_undo = @history.can_undo() and @settled.standing() != :won
+pub live stars_earned = stars.earned(@settled, @was_aided)
 pub live chosen_heft: Heft = @settled.crop[@chosen].heft
 
 // What's in the basket, which leaves out one that's on its trip.
@@ -53,6 +59,7 @@ pub fn throw() {
   before = @settled
   if not @can_throw or not @settled.throw(@chosen, @aim) { return }
   made = @settled.turns[before.turns.size].trip
+  @history.record(before)
   @cursor = Cursor {}
   @playback = Playback { before, script: script.of_trip(before.street, made) }
 }
@@ -81,7 +88,20 @@ pub fn finish_trip() {
   if not @basket.has(@chosen) { @chosen = @basket.first() else @chosen }
 }
 
+// Takes back the last throw, and puts that zucchini in your hand, aimed as it was.
+pub fn undo() {
+  if not @can_undo { return }
+  turn = @settled.turns[@settled.turns.size - 1]
+  @chosen = turn.number
+  @aim = turn.trip.legs[0].aim
+  @history.undo(edit @settled)
+  @playback = none
+  @was_aided = true
+}
+
 pub fn start_over() {
+  @history.clear()
+  @was_aided = false
   @settled = Game(@settled.street)
   @playback = none
   @chosen = 0

@@ -1,0 +1,58 @@
+// The card that appears over the street when it's won or lost.
+import icons { Icon }
+import ./game { max_homecomings }
+import ./session
+import ./stars { Star }
+
+pub view Verdict() {
+  match session.game.standing() {
+    :playing => {}
+    :won => {
+      <Confetti/>
+      <Victory/>
+    }
+    :lost => <Defeat/>
+  }
+}
+
+view Victory() {
+  <section class="verdict" aria-label="Result">
+    <h2>"Not a zucchini left!"</h2>
+    <ul>
+      for star in Star.all {
+        is_earned = session.stars_earned.has(star)
+        <li class.earned={is_earned}>
+          <Icon name={icons.star}/>
+          if not is_earned { <span class="sr-only">"Missed: "</span> }
+          {star.label}
+        </li>
+      }
+    </ul>
+    <footer>
+      <button on.click={session.start_over()}>"Play again"</button>
+    </footer>
+  </section>
+}
+
+view Defeat() {
+  <section class="verdict" aria-label="Result">
+    <h2>"It's zucchini for dinner"</h2>
+    <p>"{max_homecomings} throws came home, and the whole street is on to you."</p>
+    <footer>
+      <button on.click={session.undo()}>"Undo the last throw"</button>
+      <button class="primary" autofocus on.click={session.start_over()}>"Try again"</button>
+    </footer>
+  </section>
+}
+
+view Confetti() {
+  <div class="confetti" aria-hidden="true">
+    for i in 0..36 {
+      <i
+        style.left="{i * 37 % 100}%"
+        style.animation-delay="{i * 53 % 900}ms"
+        style.background-color="hsl({i * 47 % 360} 75% 60%)"
+      ></i>
+    }
+  </div>
+}
