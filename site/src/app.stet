@@ -1,39 +1,60 @@
+// The page as a whole. README.md says what each of the other files is for.
 import icons { Icon }
+import router
 import ./controls { Controls }
 import ./game { max_homecomings }
 import ./peek { PeekBar }
 import ./plates { Plates }
+import ./progress
 import ./session
 import ./stage { Stage }
+import ./street_list { StreetList }
+import ./town { StreetNumber }
 import ./verdict { Verdict }
 import ./words
 
-view Page() {
+type Overlay = streets
+
+var overlay: Overlay? = none
+
+view Page(street: Text = "") at "/" {
+  // The address says which street is open, so that a link or the Back button can change it.
+  task follow_address {
+    restart on street
+
+    if StreetNumber.of(street.to_int() else 0) is some(number) {
+      session.open(number)
+    } else {
+      router.replace("/?street={StreetNumber.of(progress.first_unfinished(1)) else 1}")
+    }
+  }
+
+  <title>"{session.game.street.name} · Zucchini over the Fence"</title>
   <main>
-    <header>
-      <hgroup>
-        <h1>"Zucchini over the Fence"</h1>
-        <h2>{session.game.street.name}</h2>
-      </hgroup>
-      <Homecomings/>
-    </header>
+    <Header/>
     <div class="board">
-      <Stage/>
+      <Stage key={session.number}/>
       <PeekBar/>
       <Plates/>
       <Verdict/>
     </div>
-    <p class="news" role="status">
-      if session.playback is not none {
-        "There it goes…"
-      } else if session.game.turns.last() is some(turn) {
-        {words.story(turn.trip)}
-      } else {
-        {session.game.street.advice}
-      }
-    </p>
+    <News/>
     <Controls/>
+    if @overlay == :streets { <StreetList on.close={@overlay = none}/> }
   </main>
+}
+
+view Header() {
+  <header>
+    <hgroup>
+      <h1>"Zucchini over the Fence"</h1>
+      <h2>"{session.number}. {session.game.street.name}"</h2>
+    </hgroup>
+    <Homecomings/>
+    <nav>
+      <button on.click={@overlay = :streets}><Icon name={icons.signpost}/>"Streets"</button>
+    </nav>
+  </header>
 }
 
 view Homecomings() {
@@ -43,6 +64,18 @@ view Homecomings() {
     "Came home: {count} of {max_homecomings}"
     for i in 0..max_homecomings {
       <span class.used={i < count}><Icon name={icons.house}/></span>
+    }
+  </p>
+}
+
+view News() {
+  <p class="news" role="status">
+    if session.playback is not none {
+      "There it goes…"
+    } else if session.game.turns.last() is some(turn) {
+      {words.story(turn.trip)}
+    } else {
+      {session.game.street.advice}
     }
   </p>
 }

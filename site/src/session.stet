@@ -3,15 +3,17 @@ import extra/undo as undoing
 import ./aiming
 import ./game { Game }
 import ./neighbors { Neighbor }
+import ./progress
 import ./script { Beat, Cursor, Script }
 import ./stars
-import ./street { Heft }
-import ./town
+import ./street { Heft, Street }
+import ./town { StreetNumber }
 
 // A throw is settled the moment that it's made, and then played back. Until that's over, the page
 // shows the game as it was before.
 pub data Playback { before: Game, script: Script }
 
+pub var number: StreetNumber = 1
 var settled = Game(town.streets[0])
 var history = undoing.History<Game>.new()
 var was_aided = false
@@ -31,7 +33,7 @@ pub live stars_earned = stars.earned(@settled, @was_aided)
 pub live chosen_heft: Heft = @settled.crop[@chosen].heft
 
 // What's in the basket, which leaves out one that's on its trip.
-pub live basket = @game.basket().filter(number => @playback is none or number != @chosen)
+pub live basket = @game.basket().filter(zucchini => @playback is none or zucchini != @chosen)
 
 live beat_count = @cursor.index + 1
 
@@ -51,14 +53,15 @@ pub fn set_aim(angle: Int, strength: Int) { @aim = aiming.within_limits(angle, s
 
 pub fn peek_at(x: Int) { @peek_x = x.clamp(0, street.width - 1) }
 
-pub fn choose(number: Int) {
-  if @can_throw and @basket.has(number) { @chosen = number }
+pub fn choose(zucchini: Int) {
+  if @can_throw and @basket.has(zucchini) { @chosen = zucchini }
 }
 
 pub fn throw() {
   before = @settled
   if not @can_throw or not @settled.throw(@chosen, @aim) { return }
   made = @settled.turns[before.turns.size].trip
+  if @settled.standing() == :won { progress.record(@number, @stars_earned.size) }
   @history.record(before)
   @cursor = Cursor {}
   @playback = Playback { before, script: script.of_trip(before.street, made) }
@@ -99,10 +102,20 @@ pub fn undo() {
   @was_aided = true
 }
 
-pub fn start_over() {
+pub fn open(wanted: StreetNumber) {
+  plan = town.street_at(wanted)
+  @number = wanted
+  @aim = aiming.to_begin(plan)
+  @peek_x = aiming.first_peek(plan)
+  begin(plan)
+}
+
+pub fn start_over() { begin(@settled.street) }
+
+fn begin(take plan: Street) {
   @history.clear()
   @was_aided = false
-  @settled = Game(@settled.street)
+  @settled = Game(plan)
   @playback = none
   @chosen = 0
 }

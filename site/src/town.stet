@@ -2,6 +2,10 @@
 import ./neighbors { Neighbor }
 import ./street { Across, Heft, Owner, Prop, PropKind, Street, Wish }
 
+pub type StreetNumber = Int where 1 <= it <= 12
+
+pub fn street_at(number: StreetNumber) -> Street { streets[number - 1] }
+
 pub const streets: List<Street> = [
   laid_out(
     "Welcome Lane",

@@ -1,8 +1,10 @@
 // The card that appears over the street when it's won or lost.
 import icons { Icon }
+import router
 import ./game { max_homecomings }
 import ./session
 import ./stars { Star }
+import ./town { StreetNumber }
 
 pub view Verdict() {
   match session.game.standing() {
@@ -30,6 +32,11 @@ view Victory() {
     </ul>
     <footer>
       <button on.click={session.start_over()}>"Play again"</button>
+      if StreetNumber.of(session.number + 1) is some(next) {
+        <button class="primary" autofocus on.click={router.push("/?street={next}")}>
+          "Next street"
+        </button>
+      }
     </footer>
   </section>
 }

@@ -1,0 +1,34 @@
+.street-list { width: min(54rem, 100vw - 1.5rem); max-width: none }
+header { display: flex; gap: 0.9rem; align-items: center }
+h2 { margin: 0; font: italic 700 1.5rem var(--font-heading) }
+
+ol {
+  display: grid;
+  grid-template-columns: repeat(auto-fill, minmax(11.5rem, 1fr));
+  gap: 0.6rem;
+  margin: 0.75rem 0 0;
+  padding: 0;
+  list-style: none;
+}
+
+li { margin: 0 }
+
+li a {
+  display: grid;
+  gap: 0.35rem;
+  height: 100%;
+  padding: 0.65rem 0.75rem;
+  border: 2px solid var(--border);
+  border-radius: var(--radius);
+  color: inherit;
+  font-size: 0.85rem;
+  text-decoration: none;
+}
+
+li a:hover { background: var(--muted) }
+li a[aria-current] { border-color: var(--primary) }
+
+.faces, .stars, .stars span { display: flex }
+.faces :global(svg) { width: 1.6rem; height: 1.6rem }
+.stars { color: var(--muted-foreground) }
+.earned :global(svg) { fill: #ffcb3d; stroke: #a86f00 }
