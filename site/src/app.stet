@@ -3,6 +3,7 @@ import icons { Icon }
 import router
 import ./controls { Controls }
 import ./game { max_homecomings }
+import ./news { News }
 import ./peek { PeekBar }
 import ./plates { Plates }
 import ./progress
@@ -11,7 +12,6 @@ import ./stage { Stage }
 import ./street_list { StreetList }
 import ./town { StreetNumber }
 import ./verdict { Verdict }
-import ./words
 
 type Overlay = streets
 
@@ -64,18 +64,6 @@ view Homecomings() {
     "Came home: {count} of {max_homecomings}"
     for i in 0..max_homecomings {
       <span class.used={i < count}><Icon name={icons.house}/></span>
-    }
-  </p>
-}
-
-view News() {
-  <p class="news" role="status">
-    if session.playback is not none {
-      "There it goes…"
-    } else if session.game.turns.last() is some(turn) {
-      {words.story(turn.trip)}
-    } else {
-      {session.game.street.advice}
     }
   </p>
 }

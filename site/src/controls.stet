@@ -14,6 +14,9 @@ pub view Controls() {
       "Throw"
     </button>
     <div class="extras">
+      <button class="ghost" aria-disabled={not session.can_throw} on.click={session.ask_for_hint()}>
+        <Icon name={icons.lightbulb}/>"Hint"
+      </button>
       <button class="ghost" disabled={not session.can_undo} on.click={session.undo()}>
         <Icon name={icons.undo_2}/>"Undo"
       </button>

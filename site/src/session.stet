@@ -1,6 +1,7 @@
 // The street that's being played, and what you're about to do on it.
 import extra/undo as undoing
 import ./aiming
+import ./flight
 import ./game { Game }
 import ./neighbors { Neighbor }
 import ./progress
@@ -17,6 +18,7 @@ pub var number: StreetNumber = 1
 var settled = Game(town.streets[0])
 var history = undoing.History<Game>.new()
 var was_aided = false
+pub var wants_hint = false
 pub var playback: Playback? = none
 pub var cursor = Cursor {}
 pub var aim = aiming.to_begin(town.streets[0])
@@ -31,6 +33,8 @@ pub live can_throw = @playback is none and @settled.standing() == :playing
 pub live can_undo = @history.can_undo() and @settled.standing() != :won
 pub live stars_earned = stars.earned(@settled, @was_aided)
 pub live chosen_heft: Heft = @settled.crop[@chosen].heft
+
+pub live your_flight = flight.fly(@game.street, @chosen_heft, @game.street.home(), @aim)
 
 // What's in the basket, which leaves out one that's on its trip.
 pub live basket = @game.basket().filter(zucchini => @playback is none or zucchini != @chosen)
@@ -63,6 +67,7 @@ pub fn throw() {
   made = @settled.turns[before.turns.size].trip
   if @settled.standing() == :won { progress.record(@number, @stars_earned.size) }
   @history.record(before)
+  @wants_hint = false
   @cursor = Cursor {}
   @playback = Playback { before, script: script.of_trip(before.street, made) }
 }
@@ -99,6 +104,13 @@ pub fn undo() {
   @aim = turn.trip.legs[0].aim
   @history.undo(edit @settled)
   @playback = none
+  @wants_hint = false
+  @was_aided = true
+}
+
+pub fn ask_for_hint() {
+  if not @can_throw { return }
+  @wants_hint = true
   @was_aided = true
 }
 
@@ -115,6 +127,7 @@ pub fn start_over() { begin(@settled.street) }
 fn begin(take plan: Street) {
   @history.clear()
   @was_aided = false
+  @wants_hint = false
   @settled = Game(plan)
   @playback = none
   @chosen = 0

@@ -5,6 +5,7 @@ import ./aiming
 import ./art/arcs { AimArrow, Forecast }
 import ./art/scenery { Backdrop, Yards, sky_height, soil_depth }
 import ./flight
+import ./hints
 import ./peek { PeekedThrow }
 import ./session
 import ./street
@@ -45,6 +46,7 @@ view Picture() {
   >
     <Backdrop plan={@plan}/>
     <Yards plan={@plan}/>
+    <GoldenGrass/>
     <Trails/>
     <People/>
     if session.can_throw {
@@ -64,12 +66,21 @@ fn aim_at(event: PointerEvent) {
 }
 
 view YourAim() {
-  plan = session.game.street
-  hand = flight.release_point(plan.home())
-  flown = flight.fly(plan, session.chosen_heft, plan.home(), session.aim)
+  hand = flight.release_point(session.game.street.home())
 
   <g class="your-aim">
     <AimArrow from={hand} to={hand + aiming.arrow(session.aim)}/>
-    <Forecast flown={flown} thrower={:you}/>
+    <Forecast flown={session.your_flight} thrower={:you}/>
   </g>
+}
+
+// A blade of grass on each spot that a hint recommends.
+view GoldenGrass() {
+  spots = hints.good_trips.map(good => good.legs[0].to)
+
+  if spots.is_empty() { return }
+
+  blades = spots.map(spot => "M{spot.x} {14 - spot.height}v{-20 - spot.x % 3 * 3}")
+
+  <path class="golden-grass" d={blades.join("")}/>
 }

@@ -11,6 +11,7 @@
   background: var(--card);
   box-shadow: 0 6px 0 rgb(0 0 0 / 0.15);
   text-align: center;
+  outline: none;
 }
 
 h2 { margin: 0; font: italic 700 1.6rem / 1.2 var(--font-heading) }

@@ -2,18 +2,29 @@
 import icons { Icon }
 import router
 import ./game { max_homecomings }
+import ./hints
 import ./session
 import ./stars { Star }
 import ./town { StreetNumber }
 
 pub view Verdict() {
   match session.game.standing() {
-    :playing => {}
+    :playing => {
+      if hints.is_stuck and session.can_throw {
+        <Defeat heading="No route left">
+          "Every way to empty the basket needs someone who would send it home."
+        </Defeat>
+      }
+    }
     :won => {
       <Confetti/>
       <Victory/>
     }
-    :lost => <Defeat/>
+    :lost => {
+      <Defeat heading="It's zucchini for dinner">
+        "{max_homecomings} throws came home, and the whole street is on to you."
+      </Defeat>
+    }
   }
 }
 
@@ -41,13 +52,14 @@ view Victory() {
   </section>
 }
 
-view Defeat() {
-  <section class="verdict" aria-label="Result">
-    <h2>"It's zucchini for dinner"</h2>
-    <p>"{max_homecomings} throws came home, and the whole street is on to you."</p>
+// The card takes the focus, and not a button, since it can appear just as you press Enter.
+view Defeat(heading: Str, children: view()) {
+  <section class="verdict" aria-label="Result" tabindex="-1" autofocus>
+    <h2>{heading}</h2>
+    <p>children()</p>
     <footer>
       <button on.click={session.undo()}>"Undo the last throw"</button>
-      <button class="primary" autofocus on.click={session.start_over()}>"Try again"</button>
+      <button class="primary" on.click={session.start_over()}>"Try again"</button>
     </footer>
   </section>
 }

@@ -1,0 +1,70 @@
+import test_tabs { BrowserTab, becomes_true, css, open_tab, wait }
+import ./playing { basket, news, set_aim, throw }
+
+with test_tabs
+
+fn get_hint(tab: BrowserTab) {
+  tab.click("Hint")
+  expect becomes_true(5s, () => news(tab) != "Thinking it over…")
+}
+
+// The x of each blade, from a path of the form "M619 14v-23M620 14v-26".
+fn golden_spots(tab: BrowserTab) -> List<Int> {
+  path = tab.attribute(css(".golden-grass"), "d") else panic("there's no golden grass")
+  path.split('M').list().filter_map(blade => blade.cut(' ').0.to_int())
+}
+
+test "a hint gilds the right yard for the zucchini in your hand, and goes when you throw" {
+  tab = open_tab("/")
+  get_hint(tab)
+  expect news(tab) == "That's the spot. Throw it!"
+  expect golden_spots(tab).size > 200 and golden_spots(tab).all(x => 600 < x < 900)
+  tab.click("Zucchini 2, small")
+  expect news(tab) == "Put your pin on the golden grass. Aim for me"
+  expect golden_spots(tab).all(x => x < 300)
+  throw(tab, -30, 44)
+  expect tab.count(css(".golden-grass")) == 0
+  throw(tab, 30, 44)
+  expect tab.texts(css(".verdict .earned")) == ["Emptied the basket", "Nothing came home"]
+}
+
+test "following the hints wins every street that was laid out by hand" {
+  set_time_limit(180s)
+  tab = open_tab("/?street={each(1..=12)}")
+  while not basket(tab).is_empty() {
+    set_aim(tab, 0, 25)
+    get_hint(tab)
+    tab.click("Aim for me")
+    tab.click("Throw")
+    tab.click("Skip")
+  }
+
+  expect tab.is_visible("Not a zucchini left!") and tab.is_visible("Came home: 0 of 3")
+}
+
+test "the page says when no route is left, and not before" {
+  tab = open_tab("/")
+  throw(tab, -30, 44)
+  wait(3s)
+  expect not tab.is_visible("No route left")
+
+  // Here June is the only one within reach of the giant, and this throw wastes her.
+  tab.visit("/?street=3")
+  tab.click("Zucchini 2, giant")
+  throw(tab, 25, 50)
+  expect becomes_true(3s, () => tab.is_visible("No route left"))
+  tab.click("Undo the last throw")
+  expect not tab.is_visible("No route left") and basket(tab) == ["small", "giant"]
+}
+
+test "a hint that's still being worked out doesn't follow you to another street" {
+  tab = open_tab("/")
+  tab.click("Hint")
+  tab.click("Streets")
+  tab.click(css("a", showing: "Marrow Mews"))
+  wait(3s)
+  expect tab.count(css(".golden-grass")) == 0
+  tab.click("Zucchini 2, giant")
+  get_hint(tab)
+  expect golden_spots(tab).all(x => 400 < x < 600)
+}

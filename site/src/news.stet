@@ -1,0 +1,31 @@
+// The line under the street, which has advice, a hint or the story of the last trip.
+import ./hints
+import ./session
+import ./words
+
+pub view News() {
+  <p class="news" role="status">
+    if session.playback is not none {
+      "There it goes…"
+    } else if session.wants_hint and not hints.is_stuck {
+      <Hint/>
+    } else if session.game.turns.last() is some(turn) {
+      {words.story(turn.trip)}
+    } else {
+      {session.game.street.advice}
+    }
+  </p>
+}
+
+view Hint() {
+  if hints.is_thinking {
+    "Thinking it over…"
+  } else if hints.good_trips.is_empty() {
+    "This one has to wait. Throw another one first."
+  } else if hints.is_on_target {
+    "That's the spot. Throw it!"
+  } else {
+    "Put your pin on the golden grass. "
+    <button class="link" on.click={hints.aim_for_me()}>"Aim for me"</button>
+  }
+}
