@@ -28,9 +28,9 @@ test "a hint gilds the right yard for the zucchini in your hand, and goes when y
   expect tab.texts(css(".verdict .earned")) == ["Emptied the basket", "Nothing came home"]
 }
 
-test "following the hints wins every street that was laid out by hand" {
-  set_time_limit(180s)
-  tab = open_tab("/?street={each(1..=12)}")
+test "following the hints wins every handmade street, and the first and last of the rest" {
+  set_time_limit(300s)
+  tab = open_tab("/?street={each([1, 2, 3, 4, 5, 6, 7, 8, 9, 10, 11, 12, 13, 60])}")
   while not basket(tab).is_empty() {
     set_aim(tab, 0, 25)
     get_hint(tab)

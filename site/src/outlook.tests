@@ -1,5 +1,5 @@
 import ./neighbors { Aim }
-import ./town
+import ./handmade
 
 type StreetIndex = Int where 0 <= it < 12
 
@@ -7,7 +7,7 @@ test "a peek at where your throw stops agrees with what then happens" (
   index: StreetIndex,
   aims: (Aim, Aim),
 ) {
-  var game = Game(town.streets[index])
+  var game = Game(handmade.streets[index])
   for aim in [aims.0, aims.1] {
     made = game.foresee(0, aim)
     match at(game, 0, made.legs[0].to.x) {
@@ -24,5 +24,5 @@ test "a peek at where your throw stops agrees with what then happens" (
 }
 
 test "nothing stops in a shed, a fence or a wall" {
-  expect at(Game(town.streets[4]), 0, each(0, 240, 640, 1199)) == :blocked
+  expect at(Game(handmade.streets[4]), 0, each(0, 240, 640, 1199)) == :blocked
 }

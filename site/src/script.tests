@@ -1,9 +1,9 @@
 import ./game { Game }
 import ./neighbors { Aim }
-import ./town
+import ./handmade
 
 fn played(number: Int, aim: Aim) -> Script {
-  of_trip(town.streets[0], Game(town.streets[0]).foresee(number, aim))
+  of_trip(handmade.streets[0], Game(handmade.streets[0]).foresee(number, aim))
 }
 
 test "a returned one is thrown three times, and then floats home" {

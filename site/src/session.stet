@@ -15,15 +15,15 @@ import ./town { StreetNumber }
 pub data Playback { before: Game, script: Script }
 
 pub var number: StreetNumber = 1
-var settled = Game(town.streets[0])
+var settled = Game(town.street_at(1))
 var history = undoing.History<Game>.new()
 var was_aided = false
 pub var wants_hint = false
 pub var playback: Playback? = none
 pub var cursor = Cursor {}
-pub var aim = aiming.to_begin(town.streets[0])
+pub var aim = aiming.to_begin(town.street_at(1))
 
-pub var peek_x = aiming.first_peek(town.streets[0])
+pub var peek_x = aiming.first_peek(town.street_at(1))
 
 // The number of the zucchini that's in your hand, or on its trip.
 pub var chosen = 0

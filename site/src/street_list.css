@@ -32,3 +32,4 @@ li a[aria-current] { border-color: var(--primary) }
 .faces :global(svg) { width: 1.6rem; height: 1.6rem }
 .stars { color: var(--muted-foreground) }
 .earned :global(svg) { fill: #ffcb3d; stroke: #a86f00 }
+.outskirts { margin: 0.9rem 0 0; text-align: center; font-size: 0.9rem }

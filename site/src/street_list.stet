@@ -4,7 +4,8 @@ import widgets/dialog { Dialog }
 import ./art/people { Portrait }
 import ./progress
 import ./session
-import ./town
+import ./town { street_count }
+import ./handmade
 
 pub view StreetList(on.close) {
   <Dialog class="street-list" aria-label="Streets" on.close={on.close()}>
@@ -16,7 +17,7 @@ pub view StreetList(on.close) {
       </button>
     </header>
     <ol>
-      for index, plan in town.streets key index {
+      for index, plan in handmade.streets key index {
         number = index + 1
         <li>
           <a
@@ -33,7 +34,18 @@ pub view StreetList(on.close) {
         </li>
       }
     </ol>
+    <Outskirts on.leave={on.close()}/>
   </Dialog>
+}
+
+view Outskirts(on.leave) {
+  first = handmade.streets.size + 1
+  next = min(progress.first_unfinished(first), street_count)
+
+  <p class="outskirts">
+    "Streets {first} to {street_count} are out of town, and harder. "
+    <a href="/?street={next}" on.click={on.leave()}>"Go to number {next}"</a>
+  </p>
 }
 
 view Stars(count: Int) {

@@ -57,6 +57,15 @@ test "picking a street in the middle of a trip leaves that trip behind" {
 }
 
 test "an address that names no street opens the first" {
-  tab = open_tab("/?street={each("0", "-3", "elm", "99999999999999999999")}")
+  tab = open_tab("/?street={each("0", "-3", "61", "elm", "99999999999999999999")}")
   expect street_name(tab) == "1. Welcome Lane"
+}
+
+test "the list leads out of town, to the first street there that you haven't finished" {
+  tab = open_blank_tab()
+  tab.store(:local, "progress", `{"best":{"13":1}}`)
+  tab.visit("/")
+  tab.click("Streets")
+  tab.click("Go to number 14")
+  expect street_name(tab) == "14. Fritter Road" and basket(tab) == ["small", "medium", "giant"]
 }

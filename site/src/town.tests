@@ -4,40 +4,49 @@ import ./neighbors { Aim }
 import ./routes { Reach }
 import ./trip
 
-test "nobody lives on a street twice, and each wish is that of someone who lives there" {
-  for plan in streets {
-    expect Set.of(plan.owners).size == plan.owners.size and plan.owners.has(:you)
-    expect plan.wishes.all(wish => plan.owners.has(:neighbor(wish.neighbor)))
-    expect Set.of(plan.wishes.map(wish => wish.neighbor)).size == plan.wishes.size
+test "every street is sound, and can be won" {
+  set_time_limit(300s)
+  var names = Set<Text>()
+  for number in 1..=street_count {
+    plan = street_at(number)
+    names.add(plan.name)
+    expect_sensible_wishes(plan)
+    expect_winnable(plan)
+    expect_throws_to_stop(plan)
   }
+
+  expect names.size == street_count
 }
 
-test "every street can be won, with room for error, and needs the neighbors' help" {
-  set_time_limit(120s)
-  for plan in streets {
-    reach = Reach.of(plan, routes.angles)
-    var game = Game(plan), needs_help = false
-    while game.basket().first() is some(number) {
-      trips = reach.good_trips(game, number)
-      expect trips.size >= 25
-      needs_help = needs_help or trips.all(found => found.legs.size > 1)
-      expect game.throw(number, trips[0].legs[0].aim)
-    }
-
-    expect game.standing() == :won and game.homecomings() == 0 and needs_help
-  }
+// Nobody lives there twice, and each wish is that of someone different who lives there.
+fn expect_sensible_wishes(plan: Street) {
+  expect Set.of(plan.owners).size == plan.owners.size and plan.owners.has(:you)
+  expect plan.wishes.all(wish => plan.owners.has(:neighbor(wish.neighbor)))
+  expect Set.of(plan.wishes.map(wish => wish.neighbor)).size == plan.wishes.size
 }
 
-test "whatever anyone throws comes to rest by itself, on the grass or a trampoline" {
-  set_time_limit(120s)
-  for plan in streets {
-    for heft in plan.crop {
-      for angle in -75..=75 by 5 {
-        for strength in 25..=60 by 5 {
-          for leg in trip.follow(plan, heft, Aim { angle, strength }, [], []).legs {
-            flown = flight.fly(plan, heft, leg.from, leg.aim)
-            expect flown.path.size < 10 * flight.steps_a_second and flown.rest.height is 0 | 26
-          }
+// Each throw has room for error, and at least one needs the neighbors' help.
+fn expect_winnable(plan: Street) {
+  reach = Reach.of(plan, routes.angles)
+  var game = Game(plan), needs_help = false
+  while game.basket().first() is some(number) {
+    trips = reach.good_trips(game, number)
+    expect trips.size >= 25
+    needs_help = needs_help or trips.all(found => found.legs.size > 1)
+    expect game.throw(number, trips[0].legs[0].aim)
+  }
+
+  expect game.standing() == :won and game.homecomings() == 0 and needs_help
+}
+
+// Whatever anyone throws comes to rest by itself, on the grass or a trampoline.
+fn expect_throws_to_stop(plan: Street) {
+  for heft in plan.crop {
+    for angle in -75..=75 by 5 {
+      for strength in 25..=60 by 5 {
+        for leg in trip.follow(plan, heft, Aim { angle, strength }, [], []).legs {
+          flown = flight.fly(plan, heft, leg.from, leg.aim)
+          expect flown.path.size < 10 * flight.steps_a_second and flown.rest.height is 0 | 26
         }
       }
     }
