@@ -6,6 +6,7 @@ import ./art/trinkets { Balloon, Basket, Heart, WatchfulEye, WishBubble }
 import ./art/vegetable { Vegetable }
 import ./cast { Actor }
 import ./flight
+import ./game { Zucchini }
 import ./neighbors { Neighbor }
 import ./script
 import ./session
@@ -38,7 +39,7 @@ view Person(actor: Actor) {
 // What a neighbor has kept, and what's on their mind.
 view Belongings(neighbor: Neighbor) {
   game = session.game
-  kept = game.crop.first_where(zucchini => zucchini.keeper == neighbor)
+  kept: read Zucchini? = game.crop.first_where(zucchini => zucchini.keeper == neighbor)
 
   if kept is some(zucchini) {
     <g class="zucchini" transform="translate(0 -30) rotate(-14)">
@@ -66,20 +67,20 @@ pub view Traveler() {
   if session.playback is some(playback) {
     (script, cursor) = (playback.script, session.cursor)
     position = script.position(cursor)
-    <Zucchini position={position} spin={script.spin(cursor)}>
+    <Loose position={position} spin={script.spin(cursor)}>
       if script.beats[cursor.index].deed == :floating_home { <Balloon/> }
-    </Zucchini>
+    </Loose>
 
     // This points at one that has gone out of the top of the picture.
     if position.y > F64(sky_height) {
       <path transform="translate({position.x} {-sky_height})" d="M0 4l9 14h-18z" fill="#22693a"/>
     }
   } else if session.basket.has(session.chosen) {
-    <Zucchini position={flight.release_point(session.game.street.home())} spin={-80.0}/>
+    <Loose position={flight.release_point(session.game.street.home())} spin={-80.0}/>
   }
 }
 
-view Zucchini(position: Vector, spin: F64, children: view()) {
+view Loose(position: Vector, spin: F64, children: view()) {
   <g class="zucchini traveler" transform="translate({arcs.at(position)})">
     children()
     <g transform="rotate({spin.to_fixed(0)})"><Vegetable heft={session.chosen_heft}/></g>

@@ -3,6 +3,8 @@ import icons { Icon }
 import router
 import ./controls { Controls }
 import ./game { max_homecomings }
+import ./help { Help }
+import ./keys
 import ./news { News }
 import ./peek { PeekBar }
 import ./plates { Plates }
@@ -13,7 +15,7 @@ import ./street_list { StreetList }
 import ./town { StreetNumber }
 import ./verdict { Verdict }
 
-type Overlay = streets
+type Overlay = streets | help
 
 var overlay: Overlay? = none
 
@@ -30,7 +32,7 @@ view Page(street: Text = "") at "/" {
   }
 
   <title>"{session.game.street.name} · Zucchini over the Fence"</title>
-  <main>
+  <main on.keydown={keys.press(event)}>
     <Header/>
     <div class="board">
       <Stage key={session.number}/>
@@ -41,6 +43,7 @@ view Page(street: Text = "") at "/" {
     <News/>
     <Controls/>
     if @overlay == :streets { <StreetList on.close={@overlay = none}/> }
+    if @overlay == :help { <Help on.close={@overlay = none}/> }
   </main>
 }
 
@@ -53,6 +56,9 @@ view Header() {
     <Homecomings/>
     <nav>
       <button on.click={@overlay = :streets}><Icon name={icons.signpost}/>"Streets"</button>
+      <button aria-label="How to play" title="How to play" class="icon" on.click={@overlay = :help}>
+        <Icon name={icons.circle_question_mark}/>
+      </button>
     </nav>
   </header>
 }

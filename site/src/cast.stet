@@ -14,7 +14,7 @@ pub fn actor(plan: Street, yard: Int, beats: [Beat], your_angle: Int) -> Actor {
   person = plan.owners[yard]
   angle = if person is :neighbor(neighbor) { Int(neighbor.angle) } else { your_angle }
   facing = if angle < 0 { -1 } else { 1 }
-  part = beats.last_where(beat => beat.actor == person)
+  part: read Beat? = beats.last_where(beat => beat.actor == person)
   spot = part?.spot else waiting_place(plan, yard)
   (pose, mood) = if beats.last() is some(now) and now.actor == person {
     bearing(now.deed)

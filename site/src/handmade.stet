@@ -5,7 +5,7 @@ import ./street { Across, Heft, Owner, Prop, PropKind, Street, Wish }
 pub const streets: List<Street> = [
   laid_out(
     "Welcome Lane",
-    "Mabel is too far away to reach. Land hers in Gus's yard, and he'll do the rest.",
+    "Mabel is out of reach, but Gus isn't. Slide the binoculars to see his throw, then press Throw.",
     owners: [:neighbor(:walt), :you, :neighbor(:gus), :neighbor(:mabel)],
     wishes: [(:mabel, :medium), (:walt, :small)],
   ),

@@ -61,6 +61,11 @@ pub fn choose(zucchini: Int) {
   if @can_throw and @basket.has(zucchini) { @chosen = zucchini }
 }
 
+pub fn choose_next() {
+  place = @basket.find(@chosen) else return
+  choose(@basket[(place + 1) % @basket.size])
+}
+
 pub fn throw() {
   before = @settled
   if not @can_throw or not @settled.throw(@chosen, @aim) { return }

@@ -52,6 +52,7 @@ view Picture() {
     if session.can_throw {
       <PeekedThrow/>
       <YourAim/>
+      if session.number == 1 and session.game.turns.is_empty() { <Welcome/> }
     }
     <Traveler/>
   </svg>
@@ -83,4 +84,14 @@ view GoldenGrass() {
   blades = spots.map(spot => "M{spot.x} {14 - spot.height}v{-20 - spot.x % 3 * 3}")
 
   <path class="golden-grass" d={blades.join("")}/>
+}
+
+// The first street says what to do, in the sky.
+view Welcome() {
+  knob = flight.release_point(session.game.street.home()) + aiming.arrow(session.aim)
+  <g class="welcome">
+    <text class="motto" x="600" y="-335">"Empty your basket. Don't let them come home."</text>
+    <text x="600" y="-300">"A neighbor who doesn't want a zucchini throws it on, the same way every time."</text>
+    <text x={knob.x} y={-knob.y - 26.0}>"Drag to aim"</text>
+  </g>
 }

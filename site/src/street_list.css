@@ -1,6 +1,4 @@
 .street-list { width: min(54rem, 100vw - 1.5rem); max-width: none }
-header { display: flex; gap: 0.9rem; align-items: center }
-h2 { margin: 0; font: italic 700 1.5rem var(--font-heading) }
 
 ol {
   display: grid;

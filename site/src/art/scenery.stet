@@ -16,7 +16,7 @@ pub view Backdrop(plan: Street) {
   <rect y={-sky_height} width={street.width} height={sky_height} fill="url(#sky)"/>
   <circle cx="1060" cy="-350" r="62" fill="#fff6c9" opacity="0.45"/>
   <circle cx="1060" cy="-350" r="38" fill="#fff3b0"/>
-  for i, (x, y, scale) in [(150, -340, 1.0), (520, -380, 0.7), (830, -305, 0.85)] key i {
+  for i, (x, y, scale) in [(130, -330, 1.0), (520, -388, 0.6), (900, -235, 0.7)] key i {
     <g transform="translate({x} {y}) scale({scale})">
       <path
         class="cloud"

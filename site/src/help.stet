@@ -1,0 +1,40 @@
+// The dialog that explains the game.
+import icons { Icon }
+import widgets/dialog { Dialog }
+import widgets/shortcuts
+import ./game { max_homecomings }
+import ./keys
+
+pub view Help(on.close) {
+  <Dialog class="help" aria-label="How to play" on.close={on.close()}>
+    <header>
+      <h2>"How to play"</h2>
+      <button class="ghost icon end" aria-label="Close" on.click={on.close()}>
+        <Icon name={icons.x}/>
+      </button>
+    </header>
+    <div class="parts">
+      <div>
+        <p>
+          "Everybody has too many zucchini. Empty your basket before {max_homecomings} throws come home."
+        </p>
+        <ol>
+          <li><b>"Drag in the street to aim, "</b>"then press Throw. The pin shows where it will stop."</li>
+          <li>
+            <b>"That yard's owner keeps it "</b>"if it's the size that they wish for, and they have none yet."
+          </li>
+          <li>
+            <b>"Otherwise they hurl it on "</b>
+            "from that spot, always with the angle and strength on their name plate. Small ones fly farthest, and giants love a trampoline."
+          </li>
+          <li>
+            <b>"Anyone who gets the same one twice sends it home, "</b>
+            "even if the first time was on an earlier throw. A red eye marks those who have seen it."
+          </li>
+        </ol>
+        <p>"Slide the " <b>"binoculars"</b> " to see what would happen at any spot. That's always free."</p>
+      </div>
+      <shortcuts.Sheet class="wide-only" commands={keys.commands}/>
+    </div>
+  </Dialog>
+}
