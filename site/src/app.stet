@@ -10,6 +10,7 @@ import ./peek { PeekBar }
 import ./plates { Plates }
 import ./progress
 import ./session
+import ./sound { MuteButton }
 import ./stage { Stage }
 import ./street_list { StreetList }
 import ./town { StreetNumber }
@@ -56,6 +57,7 @@ view Header() {
     <Homecomings/>
     <nav>
       <button on.click={@overlay = :streets}><Icon name={icons.signpost}/>"Streets"</button>
+      <MuteButton/>
       <button aria-label="How to play" title="How to play" class="icon" on.click={@overlay = :help}>
         <Icon name={icons.circle_question_mark}/>
       </button>
