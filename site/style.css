@@ -10,7 +10,8 @@
   --font-heading: "Iowan Old Style", "Palatino Linotype", Palatino, Georgia, serif;
 }
 
-main { max-width: 1240px; margin: auto; padding: 0.75rem 1.25rem 2rem }
+/* The street is as wide as it can be while the controls still fit in the window. */
+main { max-width: clamp(1140px, (100dvh - 18rem) * 2.69, 1700px); margin: auto; padding: 0.75rem 1.25rem }
 
 
 .board {
@@ -37,3 +38,16 @@ nav { display: flex; gap: 0.25rem }
 
 dialog > header { display: flex; gap: 0.9rem; align-items: center }
 dialog h2 { margin: 0; font: italic 700 1.5rem var(--font-heading) }
+
+@media (max-width: 640px) {
+  main { padding: 0.5rem }
+  main > header { justify-content: space-between; gap: 0.25rem }
+  hgroup { flex-basis: 100%; gap: 0 0.6rem; justify-content: space-between }
+  h1 { font-size: 1.2rem }
+  hgroup h2 { font-size: 0.85rem }
+  .news { min-height: 3em; margin: 0.45rem 0; font-size: 0.85rem }
+}
+
+@media (max-width: 380px) {
+  .homecomings span { display: none }
+}

@@ -27,3 +27,7 @@
 }
 
 @keyframes pop { from { opacity: 0; transform: translateY(0.5em) } }
+
+@media (max-width: 640px) {
+  .speech { font-size: 2.1cqw }
+}

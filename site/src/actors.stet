@@ -14,7 +14,7 @@ import ./street
 import ./vector { Vector }
 
 live actors = List.filled_by(session.game.street.owners.size, yard => {
-  cast.actor(session.game.street, yard, session.beats_begun, session.aim.angle)
+  cast.actor(session.game, yard, session.beats_begun, session.aim.angle)
 })
 
 pub view People() {

@@ -9,7 +9,7 @@ test "the first street is drawn with its people, their throws and their wishes" 
   expect tab.texts(css(".plates b")) == ["Walt", "You", "Gus", "Mabel"]
   expect tab.texts(css(".plates .habit")) == ["28° left, 48", "48° right, 62", "22° right, 54"]
   expect tab.texts(css(".plates .note"))
-    == ["Wants a small one", "2 in the basket", "Wants none", "Wants a medium one"]
+    == ["Wants a small", "2 in the basket", "Wants none", "Wants a medium"]
 }
 
 test "a throw is passed along to someone who wants it" {
@@ -18,7 +18,7 @@ test "a throw is passed along to someone who wants it" {
   tab.click("Throw")
   wait(10s)
   expect news(tab) == "Gus threw the medium one on. Mabel kept it."
-  expect notes(tab) == ["Wants a small one", "1 in the basket", "Wants none", "Has a medium one"]
+  expect notes(tab) == ["Wants a small", "1 in the basket", "Wants none", "Has a medium"]
   expect basket(tab) == ["small"] and tab.count(css(".trail")) == 2
   expect tab.is_visible("Came home: 0 of 3")
 }
@@ -74,7 +74,7 @@ test "a trip is played back, and the page doesn't give away how it ends" {
   tab.click("Throw")
   expect becomes_true(3s, () => tab.is_visible("Fastball!"))
   expect 600.0 < place_of(tab, ".traveler").0 < 900.0
-  expect notes(tab) == ["Wants a small one", "1 in the basket", "Wants none", "Wants a medium one"]
+  expect notes(tab) == ["Wants a small", "1 in the basket", "Wants none", "Wants a medium"]
   expect becomes_true(3s, () => tab.is_visible("Lovely, for my chutney!"))
   expect place_of(tab, ".traveler").0 > 900.0 and news(tab) == "There it goes…"
   wait(2s)
@@ -164,4 +164,19 @@ test "the binoculars go to the place that's pressed" {
   tab.pointer_down()
   tab.pointer_up()
   expect 1077 <= (tab.value("Peek along the street").to_int() else 0) <= 1083
+}
+
+test "the busiest street fits a phone, and a laptop shows all of the controls" {
+  set_time_limit(120s)
+  tab = open_tab("/?street=12")
+  tab.resize(360, 740)
+  expect not tab.overflows_horizontally(css("html"))
+    and not tab.overflows_horizontally(css(".plates li"))
+  tab.resize(1366, 700)
+  expect tab.bounding_boxes(css("button")).all(box => box.y + box.height <= 700.0)
+}
+
+test "nothing that someone might press breaks the page" {
+  set_time_limit(240s)
+  open_tab("/?street=8").run_random_steps(80)
 }

@@ -1,5 +1,6 @@
 // Where each person stands, how they look and what they say, as a trip is played back.
 import ./art/people { Mood, Pose }
+import ./game { Game }
 import ./neighbors { Neighbor }
 import ./script { Beat, Deed }
 import ./street { Owner, Spot, Street }
@@ -10,7 +11,8 @@ const arm_length = 22
 pub data Actor { person: Owner, x: Int, height: Int, facing: Int, pose: Pose, mood: Mood }
 
 // `beats` are those that have begun, and are empty between throws.
-pub fn actor(plan: Street, yard: Int, beats: [Beat], your_angle: Int) -> Actor {
+pub fn actor(game: Game, yard: Int, beats: [Beat], your_angle: Int) -> Actor {
+  plan = game.street
   person = plan.owners[yard]
   angle = if person is :neighbor(neighbor) { Int(neighbor.angle) } else { your_angle }
   facing = if angle < 0 { -1 } else { 1 }
@@ -18,6 +20,8 @@ pub fn actor(plan: Street, yard: Int, beats: [Beat], your_angle: Int) -> Actor {
   spot = part?.spot else waiting_place(plan, yard)
   (pose, mood) = if beats.last() is some(now) and now.actor == person {
     bearing(now.deed)
+  } else if game.standing() == :won {
+    (Pose.cheering, Mood.glad)
   } else if beats.is_empty() and person == :you {
     (Pose.holding, Mood.calm)
   } else {

@@ -36,3 +36,17 @@ label b { font-variant-numeric: tabular-nums }
 input { width: 100% }
 .throw { min-width: 7.5rem; min-height: 3rem; font-size: 1.15rem }
 .extras { display: flex }
+
+@media (max-width: 1100px) {
+  .extras { flex-basis: 100%; justify-content: center }
+}
+
+@media (max-width: 640px) {
+  .controls { display: grid; grid-template-columns: repeat(8, minmax(0, 1fr)); gap: 0.4rem 0.6rem }
+  label { grid-row: 1; grid-column: span 4 }
+  .basket { grid-column: span 6; gap: 0; min-width: 0; padding-inline: 0.3rem }
+  .basket button { flex: 0 1 4.55rem; min-width: 0; padding-inline: 0 }
+  .basket :global(svg) { width: 100% }
+  .throw { grid-column: span 2; align-self: stretch; min-width: 0; padding: 0 }
+  .extras { grid-column: 1 / -1 }
+}

@@ -19,9 +19,13 @@ pub view Help(on.close) {
           "Everybody has too many zucchini. Empty your basket before {max_homecomings} throws come home."
         </p>
         <ol>
-          <li><b>"Drag in the street to aim, "</b>"then press Throw. The pin shows where it will stop."</li>
           <li>
-            <b>"That yard's owner keeps it "</b>"if it's the size that they wish for, and they have none yet."
+            <b>"Drag in the street to aim, "</b>
+            "then press Throw. The pin shows where it will stop."
+          </li>
+          <li>
+            <b>"That yard's owner keeps it "</b>
+            "if it's the size that they wish for, and they have none yet."
           </li>
           <li>
             <b>"Otherwise they hurl it on "</b>
@@ -32,7 +36,11 @@ pub view Help(on.close) {
             "even if the first time was on an earlier throw. A red eye marks those who have seen it."
           </li>
         </ol>
-        <p>"Slide the " <b>"binoculars"</b> " to see what would happen at any spot. That's always free."</p>
+        <p>
+          "Slide the "
+          <b>"binoculars"</b>
+          " to see what would happen at any spot. That's always free."
+        </p>
       </div>
       <shortcuts.Sheet class="wide-only" commands={keys.commands}/>
     </div>

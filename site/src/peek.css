@@ -35,3 +35,9 @@ input:focus-visible + .thumb { outline: 3px solid white }
 
 .caption { position: absolute; margin: 0 1.6rem; font-size: 0.85rem; line-height: 2.4rem; white-space: nowrap; pointer-events: none }
 .sight-line { stroke: #ffd95e; stroke-width: 3; stroke-linecap: round }
+
+@media (max-width: 640px) {
+  .peek { height: 3.8rem }
+  input { height: 2.4rem }
+  .caption { inset: auto 0 0.15rem !important; margin: 0; font-size: 0.75rem; line-height: 1.3rem; text-align: center }
+}

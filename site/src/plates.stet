@@ -36,9 +36,9 @@ view NeighborPlate(game: Game, neighbor: Neighbor) {
   }
   if game.street.wish_of(neighbor) is some(heft) {
     if game.has_kept_one(neighbor) {
-      <span class="note">"Has a {heft.name} one"</span>
+      <span class="note">"Has a {heft.name}"</span>
     } else {
-      <span class="note wanting">"Wants a {heft.name} one"</span>
+      <span class="note wanting">"Wants a {heft.name}"</span>
     }
   } else {
     <span class="note">"Wants none"</span>

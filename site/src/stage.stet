@@ -11,12 +11,32 @@ import ./session
 import ./street
 import ./vector { Vector }
 
+// The first street says what to do, until you've thrown something.
+live is_welcoming = session.number == 1 and session.can_throw and session.game.turns.is_empty()
+
+// On a phone, the styles zoom in on this point during a trip.
+fn zoom_percent() -> F64 {
+  playback = session.playback else return 50.0
+  x = playback.script.position(session.cursor).x
+  (x * 140.0 / F64(street.width) - 20.0).clamp(0.0, 100.0)
+}
+
 pub view Stage() {
   <div class="stage">
-    <div class="world">
+    <div
+      class="world"
+      class.following={session.playback is not none}
+      style.transform-origin="{zoom_percent()}% 100%"
+    >
       <Picture/>
       <Speech/>
     </div>
+    if @is_welcoming {
+      <p class="welcome">
+        <b>"Empty your basket. Don't let them come home."</b>
+        "A neighbor who doesn't want a zucchini throws it on, the same way every time."
+      </p>
+    }
     if session.playback is not none {
       <button class="skip small" on.click={session.finish_trip()}>
         <Icon name={icons.fast_forward}/>"Skip"
@@ -52,7 +72,6 @@ view Picture() {
     if session.can_throw {
       <PeekedThrow/>
       <YourAim/>
-      if session.number == 1 and session.game.turns.is_empty() { <Welcome/> }
     }
     <Traveler/>
   </svg>
@@ -68,9 +87,11 @@ fn aim_at(event: PointerEvent) {
 
 view YourAim() {
   hand = flight.release_point(session.game.street.home())
+  knob = hand + aiming.arrow(session.aim)
 
   <g class="your-aim">
-    <AimArrow from={hand} to={hand + aiming.arrow(session.aim)}/>
+    <AimArrow from={hand} to={knob}/>
+    if @is_welcoming { <text x={knob.x} y={-knob.y - 26.0}>"Drag to aim"</text> }
     <Forecast flown={session.your_flight} thrower={:you}/>
   </g>
 }
@@ -84,14 +105,4 @@ view GoldenGrass() {
   blades = spots.map(spot => "M{spot.x} {14 - spot.height}v{-20 - spot.x % 3 * 3}")
 
   <path class="golden-grass" d={blades.join("")}/>
-}
-
-// The first street says what to do, in the sky.
-view Welcome() {
-  knob = flight.release_point(session.game.street.home()) + aiming.arrow(session.aim)
-  <g class="welcome">
-    <text class="motto" x="600" y="-335">"Empty your basket. Don't let them come home."</text>
-    <text x="600" y="-300">"A neighbor who doesn't want a zucchini throws it on, the same way every time."</text>
-    <text x={knob.x} y={-knob.y - 26.0}>"Drag to aim"</text>
-  </g>
 }

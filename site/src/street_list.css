@@ -31,3 +31,8 @@ li a[aria-current] { border-color: var(--primary) }
 .stars { color: var(--muted-foreground) }
 .earned :global(svg) { fill: #ffcb3d; stroke: #a86f00 }
 .outskirts { margin: 0.9rem 0 0; text-align: center; font-size: 0.9rem }
+
+@media (max-width: 640px) {
+  ol { grid-template-columns: 1fr 1fr }
+  .faces :global(svg) { width: 1.15rem; height: 1.15rem }
+}

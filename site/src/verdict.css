@@ -34,3 +34,11 @@ footer { display: flex; flex-wrap: wrap; gap: 0.6rem; justify-content: center }
 
 @keyframes arrive { from { opacity: 0; translate: 0 -1rem } }
 @keyframes flutter { to { top: 100%; transform: rotate3d(1, 1, 1, 900deg) } }
+
+@media (max-width: 900px) {
+  .verdict { top: 0.5rem; gap: 0.4rem; padding: 0.6rem 0.9rem }
+  h2 { font-size: 1.25rem }
+  p, li { font-size: 0.75rem }
+  ul { gap: 0.7rem }
+  li :global(svg) { width: 1.6rem; height: 1.6rem }
+}

@@ -54,7 +54,7 @@ test "Undo takes a kept one back, in the air or not, with the aim that it had" {
   expect basket(tab) == ["small"] and tab.is_visible("Came home: 0 of 3")
   tab.click("Undo")
   expect tab.texts(css(".basket [aria-pressed=true]")) == ["medium"] and aim_of(tab) == "31 45"
-  expect notes(tab)[3] == "Wants a medium one"
+  expect notes(tab)[3] == "Wants a medium"
 }
 
 test "the third throw to come home loses the street, until it's undone" {

@@ -12,3 +12,10 @@ path { fill: none; stroke-linecap: round; stroke-linejoin: round }
 }
 
 @keyframes beckon { from { scale: 0.7 } }
+
+@media (max-width: 640px) {
+  .trail { stroke-width: 5 }
+  .dots { stroke-width: 8; stroke-dasharray: 0 17 }
+  .pin { stroke: currentColor; stroke-width: 7 }
+  .knob circle { transform: scale(1.9) }
+}

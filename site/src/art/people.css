@@ -5,7 +5,7 @@
 .thin { stroke-width: 1 }
 .flat { stroke: none }
 .leg { fill: none; stroke: #3d4660; stroke-width: 6 }
-.portrait { width: 2.1rem; height: 2.1rem; flex: none; overflow: visible }
+.portrait { width: 2.1rem; height: 2.1rem; flex: none; overflow: visible; border-radius: 50%; background: light-dark(transparent, #dfe6cf) }
 
 .arm { transition: rotate 0.14s }
 .arm.front { rotate: -18deg }

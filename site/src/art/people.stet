@@ -91,8 +91,8 @@ view HairInFront(person: Owner, color: Literal) {
     }
     :neighbor(:otto) => <path d="M-14 -1q-1 19 15 19t13 -19q-3 5 -6 4h-10q-7 1 -12 -4z"/>
     :neighbor(:hank) => {
-      <path d="M-13 -7v-12h26v12z"/>
-      <path d="M-14 -9h28v4h-28z" fill="#fff8e7"/>
+      <path d="M-14 -5q-2 -15 14 -15t14 15z"/>
+      <path d="M-14 -9h28v4.5h-28z" fill="#fff8e7"/>
     }
     :neighbor(:walt) => {
       <path d="M-13 -8q-7 4 -2 12q6 -4 2 -12z"/>

@@ -90,8 +90,11 @@ view Fence(x: Int, height: F64) {
 view EndWall() {
   half = obstacles.end_wall_width
 
-  <rect x={-half} y={-sky_height - 5} width={half * 2.0} height={sky_height + 5} fill="#c9805c"/>
-  <path class="mortar" d="M0 0V{-sky_height}" stroke-width={half * 2.0 - 2.0}/>
+  // A phone shows more sky than the picture has.
+  height = sky_height * 3
+
+  <rect x={-half} y={-height} width={half * 2.0} height={height} fill="#c9805c"/>
+  <path class="mortar" d="M0 0V{-height}" stroke-width={half * 2.0 - 2.0}/>
 }
 
 view Fixture(prop: Prop) {

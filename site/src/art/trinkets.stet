@@ -1,4 +1,5 @@
 // The small things that people hold, and the bubbles over their heads.
+import ../flight
 import ../street { Heft }
 import ./vegetable { Vegetable }
 
@@ -6,7 +7,10 @@ pub view Basket(hefts: List<Heft>) {
   <g stroke="#2c2a33" stroke-width="1.6" stroke-linejoin="round">
     for i, heft in hefts key i {
       offset = i * 2 - (hefts.size - 1)
-      <g class="zucchini" transform="translate({offset * 4} -24) rotate({offset * 9 - 90})">
+      <g
+        class="zucchini"
+        transform="translate({offset * 3} -4) rotate({offset * 8 - 90}) translate({flight.radius_of(heft) * 2.6})"
+      >
         <Vegetable heft={heft}/>
       </g>
     }
