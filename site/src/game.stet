@@ -87,6 +87,21 @@ pub fn Game.standing(self) -> Standing {
 // What would become of this zucchini if you threw it now.
 pub fn Game.foresee(self, number: Int, aim: Aim) -> Trip {
   require 0 <= number < @crop.size
+  claim result.heft == @crop[number].heft and result.legs[0].aim == aim
+
+  // Nobody throws it on who has had it before, or who is still waiting for one of its size.
+  claim every neighbor: Neighbor {
+    if result.was_thrown_by(neighbor) {
+      not @crop[number].known_to.has(neighbor)
+        and (@has_kept_one(neighbor)
+          or not @street.wishes.has(Wish { neighbor, heft: result.heft }))
+    }
+  }
+
+  // Nobody sends it home the first time that they see it.
+  claim if result.ending is :returned(neighbor) {
+    @crop[number].known_to.has(neighbor) or result.was_thrown_by(neighbor)
+  }
 
   zucchini = @crop[number]
   trip.follow(@street, zucchini.heft, aim, @wanting(zucchini.heft), zucchini.known_to)
