@@ -1,10 +1,10 @@
 import test_tabs { BrowserTab, becomes_true, css, open_tab, wait }
-import ./playing { aim_of, basket, news, notes, place_of, set_aim, throw }
+import ./playing { aim_of, basket, news, notes, open_muted, place_of, set_aim, throw }
 
 with test_tabs
 
 test "the first street is drawn with its people, their throws and their wishes" {
-  tab = open_tab("/")
+  tab = open_muted("/")
   expect tab.count(css(".figure")) == 4 and tab.count(css(".fence")) == 3
   expect tab.texts(css(".plates b")) == ["Walt", "You", "Gus", "Mabel"]
   expect tab.texts(css(".plates .habit")) == ["28° left, 48", "48° right, 62", "22° right, 54"]
@@ -13,7 +13,7 @@ test "the first street is drawn with its people, their throws and their wishes" 
 }
 
 test "a throw is passed along to someone who wants it" {
-  tab = open_tab("/")
+  tab = open_muted("/")
   expect basket(tab) == ["medium", "small"]
   tab.click("Throw")
   wait(10s)
@@ -24,7 +24,7 @@ test "a throw is passed along to someone who wants it" {
 }
 
 test "the wrong size comes home, and Start over forgets it" {
-  tab = open_tab("/")
+  tab = open_muted("/")
   tab.click("Zucchini 2, small")
   throw(tab, 30, 44)
   expect news(tab)
@@ -35,7 +35,7 @@ test "the wrong size comes home, and Start over forgets it" {
 }
 
 test "the pin shows where your throw would stop, for the size in your hand" {
-  tab = open_tab("/")
+  tab = open_muted("/")
 
   // From 450, a medium one flies 191 through the air, and skips a little after that.
   set_aim(tab, 30, 42)
@@ -46,7 +46,7 @@ test "the pin shows where your throw would stop, for the size in your hand" {
 }
 
 test "dragging in the street aims, and doesn't throw" {
-  tab = open_tab("/")
+  tab = open_muted("/")
 
   // Your hand is at (450, -54), and the arrow is three long for each point of strength.
   tab.point_at(css(".street"), 450.0, -174.0)
@@ -60,7 +60,7 @@ test "dragging in the street aims, and doesn't throw" {
 }
 
 test "a second finger doesn't take over the aim, and an interrupted touch lets go" {
-  tab = open_tab("/")
+  tab = open_muted("/")
   tab.finger_down(css(".street"), 450.0, -174.0)
   tab.finger_down(css(".street"), 900.0, -300.0, finger: 2)
   expect aim_of(tab) == "0 40"
@@ -70,7 +70,7 @@ test "a second finger doesn't take over the aim, and an interrupted touch lets g
 }
 
 test "a trip is played back, and the page doesn't give away how it ends" {
-  tab = open_tab("/")
+  tab = open_muted("/")
   tab.click("Throw")
   expect becomes_true(3s, () => tab.is_visible("Fastball!"))
   expect 600.0 < place_of(tab, ".traveler").0 < 900.0
@@ -83,7 +83,7 @@ test "a trip is played back, and the page doesn't give away how it ends" {
 }
 
 test "the picture always has every zucchini, once" {
-  tab = open_tab("/")
+  tab = open_muted("/")
   tab.set_frame_rate(10)
   always(
     () => tab.count(css(".street .zucchini")) == 2,
@@ -103,7 +103,7 @@ test "the picture always has every zucchini, once" {
 }
 
 test "pressing Throw again during a trip does nothing" {
-  tab = open_tab("/")
+  tab = open_muted("/")
   tab.double_click("Throw")
   wait(1s)
   tab.press("enter")
@@ -112,7 +112,7 @@ test "pressing Throw again during a trip does nothing" {
 }
 
 test "starting over during a trip puts everything back" {
-  tab = open_tab("/")
+  tab = open_muted("/")
   tab.click("Throw")
   wait(2s)
   tab.click("Start over")
@@ -123,7 +123,7 @@ test "starting over during a trip puts everything back" {
 }
 
 test "those who have had a zucchini are marked while you hold it, and send it home" {
-  tab = open_tab("/")
+  tab = open_muted("/")
   throw(tab, -30, 44)
   expect tab.count(css(".street .watchful")) == 1
   expect tab.texts(css(".plates .habit")) == ["has seen it", "48° right, 62", "22° right, 54"]
@@ -140,7 +140,7 @@ fn peek(tab: BrowserTab, x: Int) -> Text {
 }
 
 test "the binoculars say what each yard's owner would do with the one in your hand" {
-  tab = open_tab("/")
+  tab = open_muted("/")
   expect peek(tab, 100) == "From here, Walt's throw ends in this same yard."
   expect peek(tab, 300) == "Nothing can stop here."
   expect peek(tab, 400) == "This is your own yard."
@@ -158,7 +158,7 @@ test "the binoculars say what each yard's owner would do with the one in your ha
 }
 
 test "the binoculars go to the place that's pressed" {
-  tab = open_tab("/")
+  tab = open_muted("/")
   (picture, slider) = (tab.bounding_box(css(".street")), tab.bounding_box(css(".peek input")))
   tab.point_at(css(".peek input"), picture.x - slider.x + picture.width * 0.9, 15.0)
   tab.pointer_down()
@@ -179,4 +179,44 @@ test "the busiest street fits a phone, and a laptop shows all of the controls" {
 test "nothing that someone might press breaks the page" {
   set_time_limit(240s)
   open_tab("/?street=8").run_random_steps(80)
+}
+
+// Where a path of the form "M450.0 -54.0L455.1 -60.2" begins and ends, along the street.
+fn span_of(tab: BrowserTab, selector: Str) -> (F64, F64) {
+  path = tab.attribute(css(selector), "d") else panic("it isn't a path")
+  xs = path[1..].split('L').list().filter_map(point => point.cut(' ').0.to_float())
+  (xs[0], xs[xs.size - 1])
+}
+
+test "the trails end where the pin and the binoculars said that they would" {
+  tab = open_muted("/?street=3")
+  tab.click("Zucchini 2, giant")
+  set_aim(tab, 30, 59)
+  (first_stop, _) = place_of(tab, ".your-aim .pin")
+  expect peek(tab, first_stop.to_int_clamped()) == "From here, June's throw ends in Gus's yard."
+  (second_stop, _) = place_of(tab, ".peeked .pin")
+  throw(tab, 30, 59)
+
+  // Your trail is green, and June's is gold.
+  (yours, junes) =
+    (span_of(tab, `.trail[stroke="#2f7d3b"]`), span_of(tab, `.trail[stroke="#c98a00"]`))
+  expect yours.0.is_near(150.0, 4.0) and yours.1.is_near(first_stop, 1.0)
+  expect junes.0.is_near(first_stop, 4.0) and junes.1.is_near(second_stop, 1.0)
+}
+
+test "sheds, trampolines, trees and wishes are drawn where they are" {
+  set_time_limit(120s)
+  tab = open_muted("/?street=11")
+  expect [".tree", ".trampoline", ".shed_left"].map(kind => place_of(tab, kind).0)
+    == [320.0, 720.0, 880.0]
+
+  // A roof that tips things to the left is drawn as it is, and one that tips them right is
+  // mirrored.
+  expect tab.count(css(`.shed_left [transform="scale(-1 1)"]`)) == 0
+
+  picture = tab.bounding_box(css(".street"))
+  yards = tab.bounding_boxes(css(".wish"))
+    .map(box => ((box.x + box.width / 2.0 - picture.x) * 6.0 / picture.width).floor())
+  expect yards == [2.0, 3.0, 4.0, 5.0]
+  expect tab.texts(css(".wish text")) == ["small?", "medium?", "giant?", "small?"]
 }

@@ -1,5 +1,5 @@
-import test_tabs { BrowserTab, becomes_true, css, open_tab, wait }
-import ./playing { basket, news, set_aim, throw }
+import test_tabs { BrowserTab, becomes_true, css, wait }
+import ./playing { basket, news, open_muted, set_aim, throw }
 
 with test_tabs
 
@@ -15,7 +15,7 @@ fn golden_spots(tab: BrowserTab) -> List<Int> {
 }
 
 test "a hint gilds the right yard for the zucchini in your hand, and goes when you throw" {
-  tab = open_tab("/")
+  tab = open_muted("/")
   get_hint(tab)
   expect news(tab) == "That's the spot. Throw it!"
   expect golden_spots(tab).size > 200 and golden_spots(tab).all(x => 600 < x < 900)
@@ -30,7 +30,7 @@ test "a hint gilds the right yard for the zucchini in your hand, and goes when y
 
 test "following the hints wins every handmade street, and the first and last of the rest" {
   set_time_limit(300s)
-  tab = open_tab("/?street={each([1, 2, 3, 4, 5, 6, 7, 8, 9, 10, 11, 12, 13, 60])}")
+  tab = open_muted("/?street={each([1, 2, 3, 4, 5, 6, 7, 8, 9, 10, 11, 12, 13, 60])}")
   while not basket(tab).is_empty() {
     set_aim(tab, 0, 25)
     get_hint(tab)
@@ -43,7 +43,7 @@ test "following the hints wins every handmade street, and the first and last of 
 }
 
 test "the page says when no route is left, and not before" {
-  tab = open_tab("/")
+  tab = open_muted("/")
   throw(tab, -30, 44)
   wait(3s)
   expect not tab.is_visible("No route left")
@@ -58,7 +58,7 @@ test "the page says when no route is left, and not before" {
 }
 
 test "a hint that's still being worked out doesn't follow you to another street" {
-  tab = open_tab("/")
+  tab = open_muted("/")
   tab.click("Hint")
   tab.click("Streets")
   tab.click(css("a", showing: "Marrow Mews"))

@@ -1,10 +1,10 @@
-import test_tabs { css, open_tab, wait }
-import ./playing { aim_of, basket, news, set_aim }
+import test_tabs { css, wait }
+import ./playing { aim_of, basket, news, open_muted, set_aim }
 
 with test_tabs
 
 test "a street can be played from the keyboard" {
-  tab = open_tab("/")
+  tab = open_muted("/")
   peek = tab.value("Peek along the street").to_int() else panic("it has no number")
   for key in ["d", "d", "a", "w", "w", "w", "s", "e", "e", "q"] { tab.press(key) }
   expect aim_of(tab) == "31 46" and tab.value("Peek along the street") == "{peek + 10}"
@@ -20,14 +20,14 @@ test "a street can be played from the keyboard" {
 }
 
 test "the keys can't take your aim past its limits" {
-  tab = open_tab("/")
+  tab = open_muted("/")
   set_aim(tab, 75, 60)
   for key in ["d", "w"] { tab.press(key) }
   expect aim_of(tab) == "75 60"
 }
 
 test "holding T throws only one" {
-  tab = open_tab("/")
+  tab = open_muted("/")
   tab.key_down("t")
   for _ in 0..5 { tab.key_repeat("t") }
   wait(10s)
@@ -35,7 +35,7 @@ test "holding T throws only one" {
 }
 
 test "the keys do nothing behind the help, which lists them" {
-  tab = open_tab("/")
+  tab = open_muted("/")
   tab.click("How to play")
   expect tab.is_visible("Throw, or skip the trip")
   tab.press("t")

@@ -1,5 +1,13 @@
 // What the page tests have in common.
-import test_tabs { BrowserTab, css }
+import test_tabs { BrowserTab, css, open_blank_tab }
+
+// The simulated browser has no sound, so a muted page is much quicker to test.
+pub fn open_muted(address: Str) -> BrowserTab {
+  tab = open_blank_tab()
+  tab.store(:local, "is_muted", "true")
+  tab.visit(address)
+  tab
+}
 
 pub fn set_aim(tab: BrowserTab, angle: Int, strength: Int) {
   tab.type("Angle", "{angle}")

@@ -45,3 +45,19 @@ test "a wish that's in the way has to be filled first" {
   expect game.throw(0, firsts[0].legs[0].aim)
   expect reach.good_trips(game, 1)[0].keeper() == :gus
 }
+
+test "a delivery isn't recommended if it would strand a twin" {
+  plan = Street {
+    owners: [:neighbor(:gus), :you, :neighbor(:priya), :neighbor(:hank), :neighbor(:walt)],
+    wishes: [Wish { neighbor: :gus, heft: :medium }, Wish { neighbor: :walt, heft: :medium }],
+    crop: [:medium, :medium],
+  }
+
+  // After this, the second one can only go to Gus, so the first has to go to Walt.
+  reach = Reach.of(plan, [30, -30])
+  var game = Game(plan)
+  expect game.throw(1, Aim { angle: 30, strength: 36 }) and game.crop[1].known_to.has(:priya)
+  expect reach.deliveries(game, 0).any(found => found.keeper() == :gus)
+  good = reach.good_trips(game, 0)
+  expect not good.is_empty() and good.all(found => found.keeper() == :walt)
+}

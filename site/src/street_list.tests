@@ -1,5 +1,5 @@
-import test_tabs { BrowserTab, css, open_blank_tab, open_tab, wait }
-import ./playing { basket, set_aim, throw }
+import test_tabs { BrowserTab, css, open_blank_tab, wait }
+import ./playing { basket, open_muted, set_aim, throw }
 
 with test_tabs
 
@@ -13,7 +13,7 @@ fn first_stars(tab: BrowserTab) -> Text {
 }
 
 test "a win leads to the next street, which is where a later visit begins" {
-  tab = open_tab("/")
+  tab = open_muted("/")
   throw(tab, 30, 44)
   throw(tab, -30, 44)
   tab.click("Next street")
@@ -25,7 +25,7 @@ test "a win leads to the next street, which is where a later visit begins" {
 }
 
 test "the best result is kept, even if you leave while the last one is in the air" {
-  tab = open_tab("/?street=1")
+  tab = open_muted("/?street=1")
   expect first_stars(tab) == "0 of 3 stars"
   throw(tab, 30, 44)
   set_aim(tab, -30, 44)
@@ -47,7 +47,7 @@ test "the list shows the stars that were saved" {
 }
 
 test "picking a street in the middle of a trip leaves that trip behind" {
-  tab = open_tab("/")
+  tab = open_muted("/")
   tab.click("Throw")
   tab.click("Streets")
   tab.click(css("a", showing: "Old Oak Way"))
@@ -57,7 +57,7 @@ test "picking a street in the middle of a trip leaves that trip behind" {
 }
 
 test "an address that names no street opens the first" {
-  tab = open_tab("/?street={each("0", "-3", "61", "elm", "99999999999999999999")}")
+  tab = open_muted("/?street={each("0", "-3", "61", "elm", "99999999999999999999")}")
   expect street_name(tab) == "1. Welcome Lane"
 }
 

@@ -5,7 +5,7 @@ import ./game { max_homecomings }
 import ./hints
 import ./session
 import ./stars { Star }
-import ./town { StreetNumber }
+import ./town { StreetNumber, street_count }
 
 pub view Verdict() {
   match session.game.standing() {
@@ -41,6 +41,7 @@ view Victory() {
         </li>
       }
     </ul>
+    if session.number == street_count { <p>"That was the last street. See you next summer."</p> }
     <footer>
       <button on.click={session.start_over()}>"Play again"</button>
       if StreetNumber.of(session.number + 1) is some(next) {

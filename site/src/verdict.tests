@@ -1,12 +1,12 @@
-import test_tabs { BrowserTab, css, open_tab, wait }
-import ./playing { aim_of, basket, notes, set_aim, throw }
+import test_tabs { BrowserTab, css, wait }
+import ./playing { aim_of, basket, notes, open_muted, set_aim, throw }
 
 with test_tabs
 
 fn stars_shown(tab: BrowserTab) -> List<Text> { tab.texts(css(".verdict .earned")) }
 
 test "a faultless street earns three stars, once the last trip has been seen" {
-  tab = open_tab("/")
+  tab = open_muted("/")
   throw(tab, 30, 44)
   set_aim(tab, -30, 44)
   tab.click("Throw")
@@ -19,7 +19,7 @@ test "a faultless street earns three stars, once the last trip has been seen" {
 }
 
 test "a throw that comes home costs a star" {
-  tab = open_tab("/")
+  tab = open_muted("/")
   throw(tab, 0, 30)
   throw(tab, 30, 44)
   throw(tab, -30, 44)
@@ -27,7 +27,7 @@ test "a throw that comes home costs a star" {
 }
 
 test "Undo makes the neighbors forget, and costs a different star" {
-  tab = open_tab("/")
+  tab = open_muted("/")
   expect tab.is_disabled("Undo")
   throw(tab, -30, 44)
   tab.click("Undo")
@@ -44,7 +44,7 @@ test "Undo makes the neighbors forget, and costs a different star" {
 }
 
 test "Undo takes a kept one back, in the air or not, with the aim that it had" {
-  tab = open_tab("/")
+  tab = open_muted("/")
   throw(tab, 31, 45)
   set_aim(tab, 10, 50)
   tab.click("Throw")
@@ -58,7 +58,7 @@ test "Undo takes a kept one back, in the air or not, with the aim that it had" {
 }
 
 test "the third throw to come home loses the street, until it's undone" {
-  tab = open_tab("/")
+  tab = open_muted("/")
   for _ in 0..3 { throw(tab, 0, 30) }
   expect tab.is_visible("It's zucchini for dinner") and tab.is_visible("Came home: 3 of 3")
   expect tab.count(css(".homecomings .used")) == 3 and tab.is_disabled("Throw")
