@@ -220,3 +220,14 @@ test "sheds, trampolines, trees and wishes are drawn where they are" {
   expect yards == [2.0, 3.0, 4.0, 5.0]
   expect tab.texts(css(".wish text")) == ["small?", "medium?", "giant?", "small?"]
 }
+
+test "each zucchini is drawn at its own size, wherever it is" {
+  tab = open_muted("/?street=3")
+  expect tab.count(css(".traveler [data-heft=small]")) == 1
+  expect tab.count(css(".zucchini:not(.traveler) [data-heft=giant]")) == 1
+  tab.click("Zucchini 2, giant")
+  expect tab.count(css(".traveler [data-heft=giant]")) == 1
+  throw(tab, 30, 59)
+  expect tab.count(css(".person .zucchini [data-heft=giant]")) == 1
+  expect tab.count(css(".wish [data-heft=small]")) == 1 and tab.count(css(".wish")) == 1
+}
