@@ -74,7 +74,11 @@ pub fn Game.wanting(self, heft: Heft) -> List<Neighbor> {
   })
 }
 
-pub fn Game.homecomings(self) -> Int { @turns.count(turn => turn.trip.keeper() is none) }
+pub fn Game.homecomings(self) -> Int {
+  claim result == @turns.count(turn => turn.trip.ending is :returned(_) | :landed_home)
+
+  @turns.count(turn => turn.trip.keeper() is none)
+}
 
 pub fn Game.standing(self) -> Standing {
   claim (result == :won) == every zucchini in @crop { zucchini.keeper is not none }
@@ -88,6 +92,10 @@ pub fn Game.standing(self) -> Standing {
 pub fn Game.foresee(self, number: Int, aim: Aim) -> Trip {
   require 0 <= number < @crop.size
   claim result.heft == @crop[number].heft and result.legs[0].aim == aim
+
+  claim every i in 1..result.legs.size {
+    result.legs[i].thrower == @street.owner_at(result.legs[i - 1].to)
+  }
 
   // Nobody throws it on who has had it before, or who is still waiting for one of its size.
   claim every neighbor: Neighbor {

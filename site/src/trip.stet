@@ -10,6 +10,8 @@ pub type Ending = kept(Neighbor) | returned(Neighbor) | landed_home
 pub data Trip { heft: Heft, legs: List<Leg>, ending: Ending }
 
 pub fn Trip.keeper(self) -> Neighbor? {
+  claim every neighbor: Neighbor { (result == neighbor) == (@ending == :kept(neighbor)) }
+
   if @ending is :kept(neighbor) { neighbor } else { none }
 }
 

@@ -9,7 +9,11 @@ table rind(heft: Heft) -> Literal {
 }
 
 pub view Vegetable(heft: Heft) {
-  <g data-heft={heft.name} transform="scale({flight.radius_of(heft) / 10.0})" stroke-linecap="round">
+  <g
+    data-heft={heft.name}
+    transform="scale({flight.radius_of(heft) / 10.0})"
+    stroke-linecap="round"
+  >
     <path d="M19 -3l7 -1.5v6l-7 -0.5z" fill="#c9c36a" stroke="#22301f" stroke-width="1.4"/>
     <path
       d="M-17 -8q17 3 33 1q6 1 6 6t-6 6q-15 5 -32 4q-9 -1 -9 -9t8 -8z"
