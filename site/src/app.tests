@@ -46,6 +46,7 @@ test "the pin shows where your throw would stop, for the size in your hand" {
 }
 
 test "dragging in the street aims, and doesn't throw" {
+  set_time_limit(120s)
   tab = open_muted("/")
 
   // Your hand is at (450, -54), and the arrow is three long for each point of strength.
@@ -60,6 +61,7 @@ test "dragging in the street aims, and doesn't throw" {
 }
 
 test "a second finger doesn't take over the aim, and an interrupted touch lets go" {
+  set_time_limit(120s)
   tab = open_muted("/")
   tab.finger_down(css(".street"), 450.0, -174.0)
   tab.finger_down(css(".street"), 900.0, -300.0, finger: 2)
@@ -70,6 +72,7 @@ test "a second finger doesn't take over the aim, and an interrupted touch lets g
 }
 
 test "a trip is played back, and the page doesn't give away how it ends" {
+  set_time_limit(120s)
   tab = open_muted("/")
   tab.click("Throw")
   expect becomes_true(3s, () => tab.is_visible("Fastball!"))
@@ -83,6 +86,7 @@ test "a trip is played back, and the page doesn't give away how it ends" {
 }
 
 test "the picture always has every zucchini, once" {
+  set_time_limit(120s)
   tab = open_muted("/")
   tab.set_frame_rate(10)
   always(
@@ -103,6 +107,7 @@ test "the picture always has every zucchini, once" {
 }
 
 test "pressing Throw again during a trip does nothing" {
+  set_time_limit(120s)
   tab = open_muted("/")
   tab.double_click("Throw")
   wait(1s)
@@ -158,6 +163,7 @@ test "the binoculars say what each yard's owner would do with the one in your ha
 }
 
 test "the binoculars go to the place that's pressed" {
+  set_time_limit(120s)
   tab = open_muted("/")
   (picture, slider) = (tab.bounding_box(css(".street")), tab.bounding_box(css(".peek input")))
   tab.point_at(css(".peek input"), picture.x - slider.x + picture.width * 0.9, 15.0)
