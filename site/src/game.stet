@@ -1,4 +1,5 @@
 // One attempt at a street: where each zucchini is, who has had it, and the throws so far.
+import ./flight
 import ./neighbors { Aim, Neighbor }
 import ./street { Heft, Street, Wish }
 import ./trip { Trip }
@@ -58,16 +59,20 @@ pub fn Game.basket(self) -> List<Int> {
 }
 
 pub fn Game.has_kept_one(self, neighbor: Neighbor) -> Bool {
+  claim result == any zucchini in @crop { zucchini.keeper == neighbor }
+
   @crop.any(zucchini => zucchini.keeper == neighbor)
+}
+
+// Whether this neighbor has an unfilled wish for this size.
+pub spec fn Game.is_waiting(self, neighbor: Neighbor, heft: Heft) -> Bool {
+  @street.wishes.has(Wish { neighbor, heft })
+    and every zucchini in @crop { zucchini.keeper != neighbor }
 }
 
 // Those who have an unfilled wish for this size.
 pub fn Game.wanting(self, heft: Heft) -> List<Neighbor> {
-  claim every neighbor: Neighbor {
-    result.has(neighbor)
-      == (@street.wishes.has(Wish { neighbor, heft })
-        and every zucchini in @crop { zucchini.keeper != neighbor })
-  }
+  claim every neighbor: Neighbor { result.has(neighbor) == @is_waiting(neighbor, heft) }
 
   Neighbor.all.filter(neighbor => {
     @street.wishes.has(Wish { neighbor, heft }) and not @has_kept_one(neighbor)
@@ -91,24 +96,44 @@ pub fn Game.standing(self) -> Standing {
 // What would become of this zucchini if you threw it now.
 pub fn Game.foresee(self, number: Int, aim: Aim) -> Trip {
   require 0 <= number < @crop.size
-  claim result.heft == @crop[number].heft and result.legs[0].aim == aim
+  claim terminates
+  claim result.heft == @crop[number].heft and result.legs.size > 0
 
+  // The first throw is yours, from your own yard, as you aimed it.
+  claim result.legs[0].thrower == :you and result.legs[0].from == @street.home()
+  claim result.legs[0].aim == aim
+
+  // Every throw stops where its flight on this very street does.
+  claim every leg in result.legs {
+    leg.to == flight.fly(@street, result.heft, leg.from, leg.aim).rest
+  }
+
+  // Each later throw is by the owner of the yard where it stopped, from that spot, in their way.
   claim every i in 1..result.legs.size {
-    result.legs[i].thrower == @street.owner_at(result.legs[i - 1].to)
+    trip.is_passed_on(@street, result.heft, result.legs[i - 1], result.legs[i])
   }
 
   // Nobody throws it on who has had it before, or who is still waiting for one of its size.
   claim every neighbor: Neighbor {
     if result.was_thrown_by(neighbor) {
-      not @crop[number].known_to.has(neighbor)
-        and (@has_kept_one(neighbor)
-          or not @street.wishes.has(Wish { neighbor, heft: result.heft }))
+      not @crop[number].known_to.has(neighbor) and not @is_waiting(neighbor, result.heft)
     }
   }
 
-  // Nobody sends it home the first time that they see it.
-  claim if result.ending is :returned(neighbor) {
-    @crop[number].known_to.has(neighbor) or result.was_thrown_by(neighbor)
+  claim every i in 0..result.legs.size {
+    every earlier in 0..i { result.legs[earlier].thrower != result.legs[i].thrower }
+  }
+
+  // The owner of the last yard ends the trip. They send it home only if they've had it before, and
+  // keep it only if they haven't, and are waiting for one of its size.
+  spec last_owner = @street.owner_at(result.legs[result.legs.size - 1].to)
+  claim match result.ending {
+    :landed_home => last_owner == :you
+    :returned(neighbor) => last_owner == :neighbor(neighbor)
+      and (@crop[number].known_to.has(neighbor) or result.was_thrown_by(neighbor))
+    :kept(neighbor) => last_owner == :neighbor(neighbor)
+      and @is_waiting(neighbor, result.heft)
+      and not (@crop[number].known_to.has(neighbor) or result.was_thrown_by(neighbor))
   }
 
   zucchini = @crop[number]
@@ -117,6 +142,7 @@ pub fn Game.foresee(self, number: Int, aim: Aim) -> Trip {
 
 // Returns false, and changes nothing, if the game is over or that one isn't in your basket.
 pub fn Game.throw(edit self, number: Int, aim: Aim) -> Bool {
+  claim terminates
   claim result == old (@standing() == :playing and @basket().has(number))
   claim if not result { identical(self, old self) }
   claim @street == old @street

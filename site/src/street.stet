@@ -31,7 +31,11 @@ pub data Street {
   crop: List<Heft> = [],  // What's in the basket to begin with.
 }
 
-pub fn Street.yard_width(self) -> Int { width / @owners.size }
+pub fn Street.yard_width(self) -> Int {
+  claim result * @owners.size == width
+
+  width / @owners.size
+}
 
 // Returns the number of the yard that x is in. The line of a fence belongs to the yard on its
 // right.
@@ -42,12 +46,20 @@ pub fn Street.yard_at(self, x: Across) -> Int {
   x * @owners.size / width
 }
 
-pub fn Street.owner_at(self, spot: Spot) -> Owner { @owners[@yard_at(spot.x)] }
+pub fn Street.owner_at(self, spot: Spot) -> Owner {
+  claim every yard, owner in @owners {
+    if yard * @yard_width() <= spot.x < (yard + 1) * @yard_width() { result == owner }
+  }
+
+  @owners[@yard_at(spot.x)]
+}
 
 pub fn Street.middle_of(self, yard: Int) -> Int { yard * @yard_width() + @yard_width() / 2 }
 
 // Where you stand to throw.
 pub fn Street.home(self) -> Spot {
+  claim @owner_at(result) == :you and result.height == 0
+
   yard = @owners.find(:you) else panic("a street has to have a yard of yours")
   Spot { x: @middle_of(yard) }
 }

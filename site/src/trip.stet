@@ -21,6 +21,8 @@ pub fn Trip.passers(self) -> List<Neighbor> {
 }
 
 pub fn Trip.was_thrown_by(self, neighbor: Neighbor) -> Bool {
+  claim result == any leg in @legs { leg.thrower == :neighbor(neighbor) }
+
   @legs.any(leg => leg.thrower == :neighbor(neighbor))
 }
 
@@ -86,7 +88,7 @@ fn throw_from(plan: Street, heft: Heft, thrower: Owner, from: Spot, aim: Aim) ->
   Leg { thrower, aim, from, to: flight.fly(plan, heft, from, aim).rest }
 }
 
-spec fn is_passed_on(plan: Street, heft: Heft, before: Leg, leg: Leg) -> Bool {
+pub spec fn is_passed_on(plan: Street, heft: Heft, before: Leg, leg: Leg) -> Bool {
   :neighbor(passer) = leg.thrower else return false
   plan.owner_at(before.to) == leg.thrower
     and leg.from == before.to
