@@ -34,6 +34,36 @@ pub type Game {
     every j, other in @crop { i == j or one.keeper is none or one.keeper != other.keeper }
   }
 
+  // A zucchini is with a neighbor just if one of its trips ended there.
+  claim every turn in @turns { 0 <= turn.number < @crop.size }
+  claim every number, zucchini in @crop {
+    every neighbor: Neighbor {
+      (zucchini.keeper == neighbor) == any turn in @turns {
+        turn.number == number and turn.trip.ending == :kept(neighbor)
+      }
+    }
+  }
+
+  // It's known to just those who have thrown it on, and none of them throws it on a later turn.
+  claim every number, zucchini in @crop {
+    every neighbor: Neighbor {
+      zucchini.known_to.has(neighbor)
+        == any turn in @turns { turn.number == number and turn.trip.was_thrown_by(neighbor) }
+    }
+  }
+  claim every i, one in @turns {
+    every j, other in @turns {
+      every neighbor: Neighbor {
+        if i < j and one.number == other.number and one.trip.was_thrown_by(neighbor) {
+          not other.trip.was_thrown_by(neighbor)
+        }
+      }
+    }
+  }
+
+  // Nothing is thrown after the third homecoming.
+  claim @turns.count(turn => turn.trip.ending is :returned(_) | :landed_home) <= 3
+
 pub fn Game.new(take street: Street) -> Game {
   claim result.street == street and result.turns.is_empty()
   claim every zucchini in result.crop { zucchini.keeper is none and zucchini.known_to.is_empty() }
