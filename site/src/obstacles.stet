@@ -19,6 +19,9 @@ pub const treetop_radius = 52.0
 // Boards are thick enough that the fastest zucchini can't pass through one in a single step.
 const board = 4.0
 
+// A board's rounded end is level enough to lie on for this far past its flat top.
+const overhang = 1.0
+
 pub type Surface = grass | wood | mat | leaves
 
 // An obstacle is everything within `radius` of the line from `left` to `right`.
@@ -73,7 +76,10 @@ fn block(x: F64, half_width: F64, left_top: F64, right_top: F64, top: Surface) -
 
 // Where a zucchini would lie at x. That's none if a shed, a fence or a wall is in the way.
 pub fn resting_place(plan: Street, x: Across, radius: F64) -> Spot? {
-  prop = plan.props.first_where(prop => F64((prop.x - x).abs()) <= half_width(prop.kind) - board)
+  prop = plan.props.first_where(prop => {
+    F64((prop.x - x).abs()) <= half_width(prop.kind) - board + overhang
+  })
+
   if prop?.kind is some(:shed_left | :shed_right) { return none }
   if prop?.kind == :trampoline {
     return Spot { x, height: trampoline_height.to_int_clamped() }
