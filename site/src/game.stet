@@ -197,3 +197,10 @@ pub fn Game.throw(edit self, number: Int, aim: Aim) -> Bool {
   @turns.push(Turn { number, trip: made })
   true
 }
+
+// The game as it would be after this throw.
+pub fn Game.after(self, number: Int, aim: Aim) -> Game {
+  var after = copy self
+  _ = after.throw(number, aim)
+  after
+}

@@ -11,8 +11,7 @@ var survey: Survey? = none
 
 live is_surveyed = @survey?.number == session.number
 
-// Only a throw that comes home can close a route, since a filled wish just opens more of them.
-live may_be_stuck = session.game.homecomings() > 0 and session.game.standing() == :playing
+live may_be_stuck = routes.may_be_stuck(session.game)
 
 pub live is_thinking = (session.wants_hint or @may_be_stuck) and not @is_surveyed
 

@@ -1,9 +1,12 @@
-// Searches for the throws that can still empty the basket.
+// Searches for the throws that can still empty the basket. proofs/routes.stet has the arguments
+// that let it skip most of them.
 import ./flight
 import ./game { Game }
-import ./neighbors { Aim, least_strength, widest_angle, your_best_strength }
+import ./neighbors { Aim, Neighbor, least_strength, widest_angle, your_best_strength }
 import ./street { Heft, Spot, Street }
 import ./trip { Trip }
+
+part proofs/routes
 
 // Only where your throw stops matters to the rest of its trip. So a search needs just one aim for
 // each spot that you can reach with each size.
@@ -62,5 +65,8 @@ fn Reach.can_place_all(self, game: Game, heft: Heft) -> Bool {
   left = game.basket().filter(number => game.crop[number].heft == heft)
   left.is_empty() or left.any(number => not @good_trips(game, number).is_empty())
 }
+
+// Every street can be won at the start, and until something comes home, no delivery closes a route.
+pub fn may_be_stuck(game: Game) -> Bool { game.homecomings() > 0 and game.standing() == :playing }
 
 pub fn Reach.can_win(self, game: Game) -> Bool { Heft.all.all(heft => @can_place_all(game, heft)) }
