@@ -12,6 +12,31 @@ part proofs/routes
 // each spot that you can reach with each size.
 pub data Reach { aims: Map<(Heft, Spot), Aim> = Map() }
 
+// This is for claims. It's optional so that to a proof it's none if the call doesn't return.
+fn stop_of(plan: Street, heft: Heft, aim: Aim) -> Spot? {
+  flight.fly(plan, heft, plan.home(), aim).rest
+}
+
+// Each aim is one that you're able to throw, and stops on the spot that it's listed for.
+spec fn Reach.is_true_of(self, plan: Street) -> Bool {
+  every place, aim in @aims {
+    aim.strength <= your_best_strength and stop_of(plan, place.0, aim) == place.1
+  }
+}
+
+// No throw of yours at this angle stops on a spot that isn't listed.
+spec fn Reach.covers(self, plan: Street, angle: Int) -> Bool {
+  every heft in plan.crop { @covers_below(plan, heft, angle, your_best_strength + 1) }
+}
+
+spec fn Reach.covers_below(self, plan: Street, heft: Heft, angle: Int, strength: Int) -> Bool {
+  every aim: Aim {
+    if aim.angle == angle and aim.strength < strength {
+      stop_of(plan, heft, aim) is some(spot) and @aims.has((heft, spot))
+    }
+  }
+}
+
 // Every angle that you can choose, beginning with the comfortable lobs.
 pub const angles: List<Int> = List
   .filled_by(2 * widest_angle + 1, i => i - widest_angle)
@@ -19,9 +44,22 @@ pub const angles: List<Int> = List
 
 // Tries every strength at one angle. A page calls this a little at a time, between frames.
 pub fn Reach.explore(edit self, plan: Street, angle: Int) {
-  for heft in Heft.all {
+  claim if (old self).is_true_of(plan) { @is_true_of(plan) }
+  claim every place, _ in old @aims { @aims.has(place) }
+  claim @covers(plan, angle)
+
+  for done, heft in Heft.all {
+    invariant every earlier in Heft.all[..done] {
+      if plan.crop.has(earlier) { @covers_below(plan, earlier, angle, your_best_strength + 1) }
+    }
+
     if not plan.crop.has(heft) { continue }
     for strength in least_strength..=your_best_strength {
+      invariant @covers_below(plan, heft, angle, strength)
+      invariant every earlier in Heft.all[..done] {
+        if plan.crop.has(earlier) { @covers_below(plan, earlier, angle, your_best_strength + 1) }
+      }
+
       aim = Aim { angle, strength }
       _ = @aims.get_or_insert((heft, flight.fly(plan, heft, plan.home(), aim).rest), aim)
     }
@@ -29,8 +67,16 @@ pub fn Reach.explore(edit self, plan: Street, angle: Int) {
 }
 
 pub fn Reach.of(plan: Street, tried: [Int]) -> Reach {
+  claim result.is_true_of(plan)
+  claim every angle in tried { result.covers(plan, angle) }
+
   var reach = Reach {}
-  for angle in tried { reach.explore(plan, angle) }
+  for done, angle in tried {
+    invariant every earlier in tried[..done] { reach.covers(plan, earlier) }
+
+    reach.explore(plan, angle)
+  }
+
   reach
 }
 
