@@ -1,4 +1,6 @@
 import test_tabs { BrowserTab, becomes_true, css, wait }
+import ./game { Game }
+import ./town
 import ./playing { basket, news, open_muted, set_aim, throw }
 
 with test_tabs
@@ -26,6 +28,17 @@ test "a hint gilds the right yard for the zucchini in your hand, and goes when y
   expect tab.count(css(".golden-grass")) == 0
   throw(tab, 30, 44)
   expect tab.texts(css(".verdict .earned")) == ["Emptied the basket", "Nothing came home"]
+}
+
+// The page surveys a street a little at a time, and by its own loop.
+test "the golden grass is on every spot that a whole search finds, and on no other" {
+  set_time_limit(120s)
+  number = each(1, 12, 52)
+  tab = open_muted("/?street={number}")
+  get_hint(tab)
+  plan = town.street_at(number)
+  found = Reach.of(plan, routes.angles).good_trips(Game(plan), 0)
+  expect golden_spots(tab).sorted() == found.map(good => Int(good.legs[0].to.x)).sorted()
 }
 
 test "following the hints wins every handmade street, and the first and last of the rest" {
