@@ -16,6 +16,9 @@ import ./street_list { StreetList }
 import ./town { StreetNumber }
 import ./verdict { Verdict }
 
+// Only `progress.record` saves stars, and it never takes one away.
+claim never uses Storage.set except [progress.record, MuteButton]
+
 type Overlay = streets | help
 
 var overlay: Overlay? = none
