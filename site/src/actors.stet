@@ -64,8 +64,8 @@ view Belongings(neighbor: Neighbor) {
 
 // The zucchini that's in your hand, or on its trip.
 pub view Traveler() {
-  if session.playback is some(playback) {
-    (script, cursor) = (playback.script, session.cursor)
+  if session.playback is some(script) {
+    cursor = session.cursor
     position = script.position(cursor)
     <Loose position={position} spin={script.spin(cursor)}>
       if script.beats[cursor.index].deed == :floating_home { <Balloon/> }

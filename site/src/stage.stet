@@ -17,7 +17,7 @@ live is_welcoming = session.number == 1 and session.can_throw and session.game.t
 // On a phone, the styles zoom in on this point during a trip.
 fn zoom_percent() -> F64 {
   playback = session.playback else return 50.0
-  x = playback.script.position(session.cursor).x
+  x = playback.position(session.cursor).x
   (x * 140.0 / F64(street.width) - 20.0).clamp(0.0, 100.0)
 }
 

@@ -1,0 +1,177 @@
+// One go at a street: the game so far, the zucchini in your hand, and the help that you've had.
+import ./game { Game }
+import ./neighbors { Aim }
+import ./stars { Star }
+import ./street { Street }
+import ./trip { Trip }
+
+// A throw is settled in `game` the moment that it's made, and then played back.
+pub type Attempt {
+  pub readonly game: Game,
+  pub readonly earlier: List<Game> = [],  // The game as it was before each of its throws.
+  pub readonly chosen: Int = 0,  // The number of the zucchini that's in your hand, or on its trip.
+  pub readonly is_playing_back: Bool = false,
+  pub readonly wants_hint: Bool = false,
+  pub readonly was_aided: Bool = false,
+}
+  // Whenever you can throw, the one in your hand is in the basket.
+  claim if @can_throw() { @game.basket().has(@chosen) }
+  claim 0 <= @chosen < @game.crop.size or @game.crop.is_empty()
+
+  // What's played back is the last throw.
+  claim if @is_playing_back {
+    @game.turns.size > 0 and @game.turns[@game.turns.size - 1].number == @chosen
+  }
+
+  // Each throw has an earlier game, in which it could be made.
+  claim @earlier.size == @game.turns.size
+  claim every i, before in @earlier {
+    before.street == @game.street
+      and before.turns == @game.turns[..i]
+      and before.standing() == :playing
+      and before.basket().has(@game.turns[i].number)
+  }
+
+  // Only a throw or Undo changes the game, or what Undo would bring back.
+  claim every method except [throw, undo] { @game == old @game and @earlier == old @earlier }
+
+  // No hint is free, only a hint or Undo counts as help, and help is never forgotten.
+  claim if @wants_hint { @was_aided }
+  claim every method except [ask_for_hint, undo] { @was_aided == old @was_aided }
+  claim every method { @was_aided or not old @was_aided }
+
+  // A win is final, so the stars that are shown are those that were saved.
+  claim every method {
+    if old @game.standing() == :won { @game == old @game and @was_aided == old @was_aided }
+  }
+
+pub fn Attempt.new(take plan: Street) -> Attempt {
+  claim result.game.street == plan and result.game.turns.is_empty()
+  claim not result.is_playing_back and not result.was_aided
+
+  Attempt { game: Game(plan) }
+}
+
+pub fn Attempt.can_throw(self) -> Bool {
+  claim result == (not @is_playing_back and @game.standing() == :playing)
+
+  not @is_playing_back and @game.standing() == :playing
+}
+
+pub fn Attempt.can_undo(self) -> Bool {
+  claim result == (not @game.turns.is_empty() and @game.standing() != :won)
+
+  not @earlier.is_empty() and @game.standing() != :won
+}
+
+// Until a trip has been played back, the page shows the game as it was before.
+pub fn Attempt.shown(self) -> read Game {
+  claim if @is_playing_back { result == @earlier[@earlier.size - 1] } else { result == @game }
+
+  if @is_playing_back { @earlier[@earlier.size - 1] } else { @game }
+}
+
+pub fn Attempt.trip_under_way(self) -> read Trip? {
+  claim (result is none) == not @is_playing_back
+  claim if result is some(made) { made == @game.turns[@game.turns.size - 1].trip }
+
+  if not @is_playing_back { return none }
+  @game.turns[@game.turns.size - 1].trip
+}
+
+// What's in the basket, which leaves out one that's on its trip.
+pub fn Attempt.basket(self) -> List<Int> {
+  claim every number: Int {
+    result.has(number)
+      == (@shown().basket().has(number) and not (@is_playing_back and number == @chosen))
+  }
+
+  @shown().basket().filter(number => not @is_playing_back or number != @chosen)
+}
+
+pub fn Attempt.stars(self) -> List<Star> {
+  claim result == stars.earned(@game, @was_aided)
+
+  stars.earned(@game, @was_aided)
+}
+
+pub fn Attempt.choose(edit self, number: Int) {
+  spec is_allowed = old (@can_throw() and @game.basket().has(number))
+  claim identical(self, Attempt {
+    ..old self,
+    chosen: if is_allowed { number } else { old @chosen },
+  })
+
+  if @can_throw() and @game.basket().has(number) { @chosen = number }
+}
+
+// Throws the one in your hand. Returns false, and changes nothing, if you can't throw just now.
+pub fn Attempt.throw(edit self, aim: Aim) -> Bool {
+  claim result == old @can_throw()
+  claim if not result { identical(self, old self) }
+  claim if result {
+    @game == (old @game).after(old @chosen, aim) and @earlier == old @earlier + [old @game]
+  }
+
+  claim if result { @is_playing_back and not @wants_hint }
+
+  before = copy @game
+  if not @can_throw() or not @game.throw(@chosen, aim) { return false }
+  @earlier.push(before)
+  @is_playing_back = true
+  @wants_hint = false
+  true
+}
+
+pub fn Attempt.finish_trip(edit self) {
+  claim not @is_playing_back
+  claim if @game.basket().has(old @chosen) { @chosen == old @chosen }
+
+  basket = @game.basket()
+  if not basket.has(@chosen) { @chosen = basket.first() else @chosen }
+  @is_playing_back = false
+}
+
+// Takes back the last throw, puts that zucchini in your hand, and returns the aim that it had.
+pub fn Attempt.undo(edit self) -> Aim? {
+  claim (result is none) == not old @can_undo()
+  claim if result is none { identical(self, old self) }
+  claim if result is some(aim) {
+    old @earlier == @earlier + [@game]
+      and @chosen == (old @game).turns[@game.turns.size].number
+      and aim == (old @game).turns[@game.turns.size].trip.legs[0].aim
+  }
+
+  claim if result is not none { @can_throw() and @was_aided and not @wants_hint }
+
+  if not @can_undo() { return none }
+  turn = @game.turns[@game.turns.size - 1]
+  (number, aim) = (turn.number, turn.trip.legs[0].aim)
+  @game = @earlier.pop() else panic("each throw has an earlier game")
+  @chosen = number
+  @is_playing_back = false
+  @wants_hint = false
+  @was_aided = true
+  aim
+}
+
+pub fn Attempt.ask_for_hint(edit self) {
+  claim if old @can_throw() { @wants_hint } else { identical(self, old self) }
+
+  if not @can_throw() { return }
+  @was_aided = true
+  @wants_hint = true
+}
+
+// Undo gives back exactly the game before the throw, whether or not its trip has been played back.
+pub fn undo_reverses_a_throw(start: Attempt, aim: Aim, is_watched: Bool) -> Bool {
+  claim result
+
+  var attempt = copy start
+  if not attempt.throw(aim) or attempt.game.standing() == :won { return true }
+  if is_watched { attempt.finish_trip() }
+  attempt.undo() == aim
+    and attempt.game == start.game
+    and attempt.earlier == start.earlier
+    and attempt.chosen == start.chosen
+}
