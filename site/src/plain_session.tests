@@ -1,0 +1,120 @@
+// Compares the page with a plain record of the throws that stand, whatever keys are pressed.
+import test_tabs { BrowserTab, css }
+import ./game { Game }
+import ./neighbors { Aim }
+import ./playing { aim_of, basket, open_muted, set_aim }
+import ./routes { Reach }
+import ./street { Street }
+import ./town
+
+// Random aims would seldom win, so `throw_well` aims for a delivery if there is one.
+type Step = throw_well | throw_weakly | throw_far | skip | next | hint | undo | start_over
+
+data Model {
+  plan: Street,
+  throws: List<(Int, Aim)> = [],
+  in_hand: Int = 0,
+  is_in_the_air: Bool = false,
+  was_aided: Bool = false,
+  best_stars: Int = 0,
+}
+
+// Plays the street from the start, so it needs no history.
+fn Model.game(self, is_as_shown: Bool = false) -> Game {
+  var game = Game(@plan)
+  count = if is_as_shown and @is_in_the_air { @throws.size - 1 } else { @throws.size }
+  for (number, aim) in @throws[..count] { expect game.throw(number, aim) }
+  game
+}
+
+fn Model.can_throw(self) -> Bool { not @is_in_the_air and @game().standing() == :playing }
+
+fn Model.stars(self) -> Int {
+  if @game().standing() != :won { return 0 }
+  [true, @throws.size == @plan.crop.size, not @was_aided].count(is_earned => is_earned)
+}
+
+fn Model.throw(edit self, tab: BrowserTab, aim: Aim) {
+  set_aim(tab, aim.angle, aim.strength)
+  if @is_in_the_air { @skip(tab) }
+  tab.press("t")
+  if not @can_throw() { return }
+  @throws.push((@in_hand, aim))
+  @is_in_the_air = true
+  @best_stars = max(@best_stars, @stars())
+}
+
+fn Model.skip(edit self, tab: BrowserTab) {
+  if not @is_in_the_air { return }
+  tab.click("Skip")
+  @is_in_the_air = false
+  left = @game().basket()
+  if not left.has(@in_hand) { @in_hand = left.first() else 0 }
+}
+
+fn Model.perform(edit self, tab: BrowserTab, step: Step) {
+  match step {
+    :throw_well => {
+      @skip(tab)
+      good = Reach.of(@plan, [30, -30]).deliveries(@game(), @in_hand)
+      @throw(tab, good.first().map(found => found.legs[0].aim) else Aim { angle: 30, strength: 44 })
+    }
+    :throw_weakly => @throw(tab, Aim { angle: 0, strength: 30 })
+    :throw_far => @throw(tab, Aim { angle: 35, strength: 60 })
+    :skip => @skip(tab)
+    :next => {
+      tab.press("n")
+      left = @game().basket()
+      if @can_throw() {
+        @in_hand = left.first_where(number => number > @in_hand) else left[0]
+      }
+    }
+    :hint => {
+      tab.press("h")
+      if @can_throw() { @was_aided = true }
+    }
+    :undo => {
+      tab.press("u")
+      if @game().standing() == :won { return }
+      (number, aim) = @throws.pop() else return
+      (@in_hand, @is_in_the_air, @was_aided) = (number, false, true)
+      expect aim_of(tab) == "{aim.angle} {aim.strength}"
+    }
+    :start_over => {
+      tab.press("r")
+      self = Model { plan: @plan, best_stars: @best_stars }
+    }
+  }
+}
+
+fn Model.expect_shown(self, tab: BrowserTab, street_number: Int) {
+  game = @game(is_as_shown: true)
+  left = game.basket().filter(number => not (@is_in_the_air and number == @in_hand))
+  expect basket(tab) == left.map(number => "{@plan.crop[number].name}")
+  expect tab.count(css(".street .zucchini")) == @plan.crop.size
+  expect tab.is_visible("Came home: {game.homecomings()} of 3")
+  expect tab.is_disabled("Throw") == not @can_throw()
+  expect tab.count(css(".verdict .earned")) == if @is_in_the_air { 0 } else { @stars() }
+  expect tab.stored(:local, "progress")
+    == if @best_stars > 0 { "\{\"best\":\{\"{street_number}\":{@best_stars}}}" } else { none }
+
+  if not @can_throw() { return }
+  expect tab.name_of(css(".basket [aria-pressed=true]"))
+    == "Zucchini {@in_hand + 1}, {@plan.crop[@in_hand].name}"
+  expect tab.count(css(".street .watchful")) == game.crop[@in_hand].known_to.size
+}
+
+// Street 2 has twins, and street 7 has three sizes.
+test "the page follows a plain record of the throws" (has_twins: Bool, steps: [Step; 12])
+    with test_tabs {
+  set_time_limit(300s)
+  street_number = if has_twins { 2 } else { 7 }
+  tab = open_muted("/?street={street_number}")
+  var model = Model { plan: town.street_at(street_number) }
+
+  // The last steps finish the street if they can, so that the stars are often compared.
+  for step in steps.list() + [:throw_well, :throw_well, :throw_well, :skip] {
+    model.perform(tab, step)
+    model.expect_shown(tab, street_number)
+  }
+}
