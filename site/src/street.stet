@@ -66,9 +66,20 @@ pub fn Street.home(self) -> Spot {
 
 // Where each fence between two yards stands.
 pub fn Street.fences(self) -> List<Int> {
+  claim result.size == @owners.size - 1
+  claim every i, x in result {
+    0 < x < width and @yard_at(x - 1) == i and @yard_at(x) == i + 1
+  }
+
   List.filled_by(@owners.size - 1, i => (i + 1) * @yard_width())
 }
 
 pub fn Street.wish_of(self, neighbor: Neighbor) -> Heft? {
+  claim if result is some(heft) {
+    @wishes.has(Wish { neighbor, heft })
+  } else {
+    every wish in @wishes { wish.neighbor != neighbor }
+  }
+
   @wishes.first_where(wish => wish.neighbor == neighbor)?.heft
 }

@@ -12,7 +12,6 @@ test "every street is sound, and can be won" {
     names.add(plan.name)
     expect_sensible_wishes(plan)
     expect_winnable(plan)
-    expect_throws_to_stop(plan)
   }
 
   expect names.size == street_count
@@ -39,11 +38,13 @@ fn expect_winnable(plan: Street) {
   expect game.standing() == :won and game.homecomings() == 0 and needs_help
 }
 
-// Whatever anyone throws comes to rest by itself, on the grass or a trampoline.
-fn expect_throws_to_stop(plan: Street) {
-  for heft in plan.crop {
-    for angle in -75..=75 by 5 {
-      for strength in 25..=60 by 5 {
+// With no wishes, each trip goes as far as it can, so these are all the flights that there can be.
+test "whatever anyone throws comes to rest by itself, on the grass or a trampoline" {
+  set_time_limit(120s)
+  plan = street_at(each(1..=street_count))
+  for heft in Set.of(plan.crop) {
+    for angle in -75..=75 {
+      for strength in 25..=60 {
         for leg in trip.follow(plan, heft, Aim { angle, strength }, [], []).legs {
           flown = flight.fly(plan, heft, leg.from, leg.aim)
           expect flown.path.size < 10 * flight.steps_a_second and flown.rest.height is 0 | 26
