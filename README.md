@@ -23,35 +23,82 @@ It's written in Stet, whose pages are experimental. It has only been tried in Ch
 - **"Before the rest come flying back" is a limit of three.** The third throw that comes home loses
   the street. One that lands in your own yard counts, whoever threw it.
 - **A zucchini is returned by balloon,** since a neighbor's own throw never varies.
+- **Stars are for one attempt.** A throw that's undone no longer counts as having come home, and Start
+  over forgets that you used Undo or a hint.
 - A neighbor has at most one wish, and lets go of a zucchini at hand height above where it stopped.
 
 ## The rules, and how they're checked
 
-These are proved, for every street and every throw (trip.stet, game.stet and street.stet):
+### Proved
 
+The game, for every street and every throw (street.stet, trip.stet and game.stet):
+
+- Your throw leaves your own yard as you aimed it, and every throw stops where its flight on that
+  street does.
 - Each throw after yours is by the owner of the yard where the zucchini stopped, from that spot,
-  with that neighbor's own angle and strength.
+  with that neighbor's own angle and strength. The owner of the last yard ends the trip.
 - A neighbor keeps a zucchini only if it's the size that they wished for, and never keeps two.
   Nobody throws on one that would fill their wish.
-- Nobody throws on a zucchini that they've thrown before. They return it, and nobody returns one
-  that they haven't had.
+- Nobody throws on a zucchini that they've thrown before, on that trip or an earlier one. They
+  return it, and nobody returns one that they haven't had.
 - The number of zucchini never changes, and nor does any one's size. Each is either in your basket
-  or with one neighbor, and a throw moves no other.
+  or with the neighbor where its last trip ended, and a throw moves no other.
 - Every chain of throws ends.
 - A street is won just when the basket is empty, and is otherwise lost once three throws have come
-  home. After that, no throw is accepted.
+  home. After that, no throw is accepted. Until then, any that's in the basket can be thrown.
 
-These are only tested:
+An attempt at a street, and its stars (attempt.stet, stars.stet and progress.stet):
+
+- Whenever you can throw, the one in your hand is in the basket, and it's the one that's thrown.
+- Undo gives back exactly the game before the last throw, however many are undone, with that
+  zucchini and its aim. It's refused only before the first throw and after a win.
+- The first star is earned just when the basket is empty. The second also needs that no throw came
+  home, and the third that you haven't used Undo or asked for a hint.
+- Saving a win keeps the better of the old and new stars for that street, and changes no other's.
+  The compiler checks that only this and the Mute button write to the browser's storage.
+
+The binoculars and the hints, in part (outlook.stet, routes.stet and proofs/routes.stet):
+
+- At any stop of a trip, the binoculars show what really happens next, provided that they know how
+  high it lies there. That they do is only tested. They look at one stop alone, so they don't warn
+  of a neighbor who had it earlier on that same trip.
+- At each angle that it tries, the search lists every spot that you can hit, with an aim of yours
+  that hits it. Only that spot matters to the rest of the trip.
+- A throw that comes home makes no new delivery possible. Until one has come home, a delivery leaves
+  every delivery to someone else possible, with any zucchini of that size that's left. Both are about
+  one throw. That the search puts them together into the right answer for a whole street is only
+  tested.
+
+The proofs stop at the page: they don't cover what it draws, or what it passes to these rules. They
+say nothing of a call that panics, as one would on a street that had no yard of yours.
+
+### Only tested
 
 - **Where a throw stops.** The proofs hold whatever the flight does. Tests compare it with a parabola
-  that was worked out by hand, and try each kind of obstacle and each weight. On every street, a
-  sample of throws all come to rest by themselves. One that hadn't after 15 seconds would end on the
-  grass below it.
+  that was worked out by hand, and try each kind of obstacle and each weight. Every throw that anyone
+  can make on the 60 streets comes to rest by itself. One that hadn't after 15 seconds would end on
+  the grass below it.
 - **All 60 streets can be won,** with at least 25 good landing spots for each throw of the solution
-  that's tried.
-- **The binoculars, the hints and "No route left".** The last two try every throw that you can make.
-- **All that the page shows and does,** including the stars, Undo, saving, the keys, touch, and that
-  the picture has each zucchini once. The sounds are played in tests, but nothing listens to them.
+  that's tried. Each has a yard of yours, and nobody on it has two wishes.
+- **The binoculars** are compared with every stop of every trip on the 60 streets, and with generated
+  games in which wishes are filled and neighbors remember. They may show a throw from a spot where
+  nothing really stops.
+- **The hints and "No route left"** are compared with a plain search that has its own rules, and tries
+  every throw, misses included. That's done in every position that can arise on the 60 streets, where
+  the hints get one aim for each chain of yards, and in generated games, where they get every aim.
+  A hint's spots are compared only while the street can still be won.
+- **All that the page shows and does,** including the playback, the keys, touch, which stars it saves,
+  and that the picture has each zucchini once. Generated key presses are compared with a plain record
+  of the throws. The sounds are played in tests, but nothing listens to them.
+
+Tests of the rules run as native code, and the page runs as JavaScript. After a change to the
+flights, also run `stet test --js site/src/town.tests site/src/outlook.tests`.
+
+### Checked as it runs
+
+Saved stars are checked as they're read. If they can't be read, as after an edit by hand, the page
+starts from none. A browser has no lock on its storage, so if two tabs save a win within a few
+milliseconds, one of those wins can be lost.
 
 ## The code
 
@@ -59,17 +106,20 @@ It's all in site/src.
 
 | Files | What they have |
 |-|-|
-| neighbors, street, trip, game, stars | The rules |
+| neighbors, street, trip, game, attempt, stars | The rules |
 | vector, obstacles, flight, aiming | How a zucchini is aimed, and how it flies |
 | routes, outlook | The search behind hints, and the binoculars' one throw ahead |
+| proofs/ | Why that search may skip most throws |
 | town, handmade, outskirts | The streets |
 | script, cast, words | How a trip is played back and told |
 | session, hints, progress | The page's state |
 | app, stage, actors, peek, plates, controls, news, verdict, street_list, help, keys, sound | The views and the input |
 | art/ | The drawings |
+| plain_search.tests, plain_session.tests | The slow, plain versions that the hints and the page are compared with |
 
-The page uses Stet's look, icons, dialog, shortcuts and undo. It leaves out these parts:
+The page uses Stet's look, icons, dialog and shortcuts. It leaves out these parts:
 
+- extra/undo, since a claim can't name the steps in its history, and a plain list is as short.
 - extra/zoomable and extra/gestures, since a drag in the street aims, and so can't also pan. On a
   phone, the picture zooms in on a trip by itself.
 - extra/data_table, since the name plates have to line up under the yards, and nothing else is a table.
