@@ -70,6 +70,20 @@ test "the page says when no route is left, and not before" {
   expect not tab.is_visible("No route left") and basket(tab) == ["small", "giant"]
 }
 
+test "a hint recommends nothing once no route is left, even for a size that could be delivered" {
+  tab = open_muted("/?street=3")
+  tab.click("Zucchini 2, giant")
+  throw(tab, 25, 50)
+  tab.click("Zucchini 1, small")
+  get_hint(tab)
+  expect tab.is_visible("No route left") and tab.count(css(".golden-grass")) == 0
+
+  tab.click("Undo the last throw")
+  tab.click("Zucchini 1, small")
+  get_hint(tab)
+  expect tab.count(css(".golden-grass")) == 1
+}
+
 test "a hint that's still being worked out doesn't follow you to another street" {
   tab = open_muted("/")
   tab.click("Hint")
