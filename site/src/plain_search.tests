@@ -108,7 +108,6 @@ fn Search.expect_agreement(edit self, position: Position, game: Game, reach: Rea
   is_winnable = @can_win(position)
   expect reach.can_win(game) == is_winnable
   expect is_winnable or routes.may_be_stuck(game)
-  if not is_winnable { return }
 
   // A hint has just the spots from which it's kept, and after which the street can still be won.
   var good = Set<(Int, Spot)>(), hinted = Set<(Int, Spot)>()
@@ -123,7 +122,8 @@ fn Search.expect_agreement(edit self, position: Position, game: Game, reach: Rea
     for found in reach.good_trips(game, number) { hinted.add((number, found.legs[0].to)) }
   }
 
-  expect hinted == good and good.size > 0
+  expect hinted == good
+  expect (good.size > 0) == is_winnable
 }
 
 fn stop_of(plan: Street, heft: Heft, aim: Aim) -> Spot {
