@@ -25,6 +25,8 @@ It's written in Stet, whose pages are experimental. It has only been tried in Ch
 - **A zucchini is returned by balloon,** since a neighbor's own throw never varies.
 - **Stars are for one attempt.** A throw that's undone no longer counts as having come home, and Start
   over forgets that you used Undo or a hint.
+- **A hint** gilds the spots from which the one in your hand is kept and the street can still be won.
+  So there are none once no route is left.
 - A neighbor has at most one wish, and lets go of a zucchini at hand height above where it stopped.
 
 ## The rules, and how they're checked
@@ -86,7 +88,6 @@ say nothing of a call that panics, as one would on a street that had no yard of 
 - **The hints and "No route left"** are compared with a plain search that has its own rules, and tries
   every throw, misses included. That's done in every position that can arise on the 60 streets, where
   the hints get one aim for each chain of yards, and in generated games, where they get every aim.
-  A hint's spots are compared only while the street can still be won.
 - **All that the page shows and does,** including the playback, the keys, touch, which stars it saves,
   and that the picture has each zucchini once. Generated key presses are compared with a plain record
   of the throws. The sounds are played in tests, but nothing listens to them.

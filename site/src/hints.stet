@@ -11,9 +11,8 @@ var survey: Survey? = none
 
 live is_surveyed = @survey?.number == session.number
 
-live may_be_stuck = routes.may_be_stuck(session.game)
-
-pub live is_thinking = (session.wants_hint or @may_be_stuck) and not @is_surveyed
+pub live is_thinking =
+  (session.wants_hint or routes.may_be_stuck(session.game)) and not @is_surveyed
 
 task make_survey {
   run while @is_thinking
@@ -28,7 +27,7 @@ task make_survey {
   @survey = Survey { number: session.number, reach }
 }
 
-pub live is_stuck = @may_be_stuck and @is_surveyed and @survey?.reach.can_win(session.game) == false
+pub live is_stuck = @is_surveyed and @survey?.reach.is_stuck(session.game) == true
 
 // The ways to deliver the zucchini in your hand, if you've asked for them.
 pub live good_trips: List<Trip> = if session.wants_hint

@@ -107,7 +107,7 @@ fn Search.expect_agreement(edit self, position: Position, game: Game, reach: Rea
 
   is_winnable = @can_win(position)
   expect reach.can_win(game) == is_winnable
-  expect is_winnable or routes.may_be_stuck(game)
+  expect reach.is_stuck(game) == not is_winnable
 
   // A hint has just the spots from which it's kept, and after which the street can still be won.
   var good = Set<(Int, Spot)>(), hinted = Set<(Int, Spot)>()

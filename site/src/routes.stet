@@ -92,9 +92,14 @@ pub fn Reach.deliveries(self, game: Game, number: Int) -> List<Trip> {
   trips
 }
 
+// The deliveries of this zucchini after which the street can still be won.
+pub fn Reach.good_trips(self, game: Game, number: Int) -> List<Trip> {
+  if @is_stuck(game) { [] } else { @harmless_deliveries(game, number) }
+}
+
 // The deliveries of this zucchini that still leave a way for the others of its size. Other sizes
 // are unaffected, since they're wanted by other people.
-pub fn Reach.good_trips(self, game: Game, number: Int) -> List<Trip> {
+fn Reach.harmless_deliveries(self, game: Game, number: Int) -> List<Trip> {
   var good = List<Trip>()
   for _, trips in @deliveries(game, number).group_by(delivery => delivery.ending) {
     var after = game
@@ -109,10 +114,12 @@ pub fn Reach.good_trips(self, game: Game, number: Int) -> List<Trip> {
 // A throw that comes home never opens a route, so only deliveries need to be tried.
 fn Reach.can_place_all(self, game: Game, heft: Heft) -> Bool {
   left = game.basket().filter(number => game.crop[number].heft == heft)
-  left.is_empty() or left.any(number => not @good_trips(game, number).is_empty())
+  left.is_empty() or left.any(number => not @harmless_deliveries(game, number).is_empty())
 }
 
 // Every street can be won at the start, and until something comes home, no delivery closes a route.
 pub fn may_be_stuck(game: Game) -> Bool { game.homecomings() > 0 and game.standing() == :playing }
 
 pub fn Reach.can_win(self, game: Game) -> Bool { Heft.all.all(heft => @can_place_all(game, heft)) }
+
+pub fn Reach.is_stuck(self, game: Game) -> Bool { may_be_stuck(game) and not @can_win(game) }
