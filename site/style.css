@@ -23,7 +23,7 @@ main { max-width: clamp(1140px, (100dvh - 18rem) * 2.69, 1700px); margin: auto; 
 }
 
 main > header { display: flex; flex-wrap: wrap; gap: 0.25rem 1.25rem; align-items: center; margin-bottom: 0.6rem }
-hgroup { display: flex; flex: 1; flex-wrap: wrap; gap: 0 1rem; align-items: baseline }
+hgroup { display: flex; flex: 1; flex-wrap: wrap; gap: 0 1rem; align-items: baseline; min-width: min-content }
 h1 { margin: 0; color: var(--primary-text); font-size: 1.7rem; font-style: italic; white-space: nowrap }
 hgroup h2 { margin: 0; font-size: 1.15rem; white-space: nowrap }
 
@@ -39,12 +39,15 @@ nav { display: flex; gap: 0.25rem }
 dialog > header { display: flex; gap: 0.9rem; align-items: center }
 dialog h2 { margin: 0; font: italic 700 1.5rem var(--font-heading) }
 
-@media (max-width: 640px) {
-  main { padding: 0.5rem }
+@media (max-width: 720px) {
   main > header { justify-content: space-between; gap: 0.25rem }
   hgroup { flex-basis: 100%; gap: 0 0.6rem; justify-content: space-between }
   h1 { font-size: 1.2rem }
   hgroup h2 { font-size: 0.85rem }
+}
+
+@media (max-width: 640px) {
+  main { padding: 0.5rem }
   .news { min-height: 3em; margin: 0.45rem 0; font-size: 0.85rem }
 }
 
