@@ -1,5 +1,7 @@
-// Each test here is of something that a street's advice says.
+// Each test here is of something that a street's advice says about that street. What it says about
+// wishes and weights in general is tested in game.tests and flight.tests.
 import ./flight
+import ./game { Game }
 import ./obstacles
 import ./routes { Reach }
 import ./trip { Leg, Trip }
@@ -11,6 +13,11 @@ fn street_that_says(words: Str) -> Street {
 // A trip from each spot that you can hit with each size. With no wishes, it goes as far as it can.
 fn every_trip(plan: Street) -> List<Trip> {
   Reach.of(plan, routes.angles).aims.map((place, aim) => trip.follow(plan, place.0, aim, [], []))
+}
+
+fn deliveries_of(plan: Street, heft: Heft) -> List<Trip> {
+  number = plan.crop.find(heft) else panic("it isn't in the crop")
+  Reach.of(plan, routes.angles).deliveries(Game(plan), number)
 }
 
 fn hits_the_shed(plan: Street, heft: Heft, leg: Leg) -> Bool {
@@ -32,4 +39,40 @@ test "Gus can't miss the shed" {
   plan = street_that_says("Gus can't miss that shed, but it matters where he hits it.")
   passed = every_trip(plan).filter(made => made.passers().first() == :gus)
   expect passed.count(made => not hits_the_shed(plan, made.heft, made.legs[1])) == 0
+}
+
+test "Walt sends things back, and the medium one has to overshoot Hank" {
+  plan = street_that_says("Walt sends things straight back, and some routes have to overshoot.")
+  walts =
+    every_trip(plan).flat_map(made => made.legs.filter(leg => leg.thrower == :neighbor(:walt)))
+  expect not walts.is_empty() and walts.all(leg => leg.to.x < leg.from.x)
+  found = deliveries_of(plan, :medium)
+  expect not found.is_empty() and found.all(made => made.was_thrown_by(:lucia))
+}
+
+test "a treetop can be just what you need" {
+  plan = street_that_says("which can be just what you need.")
+  expect plan.crop.flat_map(heft => deliveries_of(plan, heft)).any(made => {
+    made.legs.any(leg => {
+      flight.fly(plan, made.heft, leg.from, leg.aim).bumps.any(bump => bump.surface == :leaves)
+    })
+  })
+}
+
+test "Otto can clear Mabel's fence, with every size" {
+  plan = street_that_says("He can still clear her fence.")
+  cleared = every_trip(plan).filter(made => {
+    made.legs.any(leg => leg.thrower == :neighbor(:otto) and leg.to.x > plan.props[0].x)
+  })
+
+  expect Heft.all.all(heft => cleared.any(made => made.heft == heft))
+}
+
+expect street_that_says("There's nothing in the way here").props.is_empty()
+
+test "the way to the right can begin on the left" {
+  plan = street_that_says("Sometimes the way to the right begins on the left.")
+  expect deliveries_of(plan, :giant).any(made => {
+    made.legs[0].to.x < plan.home().x < made.legs[made.legs.size - 1].to.x
+  })
 }
