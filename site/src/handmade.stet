@@ -5,7 +5,7 @@ import ./street { Across, Heft, Owner, Prop, PropKind, Street, Wish }
 pub const streets: List<Street> = [
   laid_out(
     "Welcome Lane",
-    "Mabel is out of reach, but Gus isn't. Slide the binoculars to see his throw, then press Throw.",
+    "The medium one won't reach Mabel, but Gus is closer. Slide the binoculars to see his throw, then press Throw.",
     owners: [:neighbor(:walt), :you, :neighbor(:gus), :neighbor(:mabel)],
     wishes: [(:mabel, :medium), (:walt, :small)],
   ),
@@ -29,7 +29,7 @@ pub const streets: List<Street> = [
   ),
   laid_out(
     "Potting Shed Row",
-    "Gus can't miss that shed, but it matters where he hits it.",
+    "Gus can hardly miss that shed, but it matters where he hits it.",
     owners: [:you, :neighbor(:gus), :neighbor(:walt), :neighbor(:otto), :neighbor(:hank)],
     wishes: [(:walt, :giant), (:hank, :giant)],
     props: [(:shed_left, 640)],

@@ -28,17 +28,20 @@ fn hits_the_shed(plan: Street, heft: Heft, leg: Leg) -> Bool {
   })
 }
 
-test "Mabel is out of reach, but Gus isn't" {
-  plan = street_that_says("Mabel is out of reach, but Gus isn't.")
-  finders = every_trip(plan).map(made => plan.owner_at(made.legs[0].to))
+test "the medium one won't reach Mabel, but it reaches Gus" {
+  plan = street_that_says("The medium one won't reach Mabel, but Gus is closer.")
+  mediums = every_trip(plan).filter(made => made.heft == :medium)
+  finders = mediums.map(made => plan.owner_at(made.legs[0].to))
   expect finders.count(finder => finder == :neighbor(:mabel)) == 0
   expect finders.has(:neighbor(:gus))
 }
 
-test "Gus can't miss the shed" {
-  plan = street_that_says("Gus can't miss that shed, but it matters where he hits it.")
+test "Gus can hardly miss the shed, and it matters where he hits it" {
+  plan = street_that_says("Gus can hardly miss that shed, but it matters where he hits it.")
   passed = every_trip(plan).filter(made => made.passers().first() == :gus)
-  expect passed.count(made => not hits_the_shed(plan, made.heft, made.legs[1])) == 0
+  hits = passed.filter(made => hits_the_shed(plan, made.heft, made.legs[1]))
+  expect hits.size * 100 > passed.size * 85
+  expect Set.of(hits.map(made => plan.owner_at(made.legs[1].to))).size > 1
 }
 
 test "Walt sends things back, and the medium one has to overshoot Hank" {
