@@ -55,9 +55,12 @@ An attempt at a street, and its stars (attempt.stet, stars.stet and progress.ste
 - Undo gives back exactly the game before the last throw, however many are undone, with that
   zucchini and its aim. It's refused only before the first throw and after a win.
 - The first star is earned just when the basket is empty. The second also needs that no throw came
-  home, and the third that you haven't used Undo or asked for a hint.
-- Saving a win keeps the better of the old and new stars for that street, and changes no other's.
-  The compiler checks that only this and the Mute button write to the browser's storage.
+  home, and the third that you haven't used Undo or asked for a hint since you last started over.
+- Asking for a hint leaves the same one in your hand.
+- The rule for saving a win keeps the better of the old and new stars for that street, and changes no
+  other's. The function that saves always calls that rule, and the compiler checks that only it and the
+  Mute button write to the browser's storage. That those two do nothing else to your stars is only
+  tested.
 
 The binoculars and the hints, in part (outlook.stet, routes.stet and proofs/routes.stet):
 

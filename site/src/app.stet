@@ -16,7 +16,7 @@ import ./street_list { StreetList }
 import ./town { StreetNumber }
 import ./verdict { Verdict }
 
-// Only `progress.record` saves stars, and it never takes one away.
+// Nothing writes to the browser's storage but saving a win, and the Mute button.
 claim never uses Storage.set except [progress.record, MuteButton]
 
 type Overlay = streets | help

@@ -158,6 +158,9 @@ pub fn Attempt.undo(edit self) -> Aim? {
 pub fn Attempt.ask_for_hint(edit self) {
   claim if old @can_throw() { @wants_hint } else { identical(self, old self) }
 
+  // The hint is for the one that you were holding, and you can still throw it.
+  claim @chosen == old @chosen and @can_throw() == old @can_throw()
+
   if not @can_throw() { return }
   @was_aided = true
   @wants_hint = true

@@ -8,7 +8,12 @@ pub type StarCount = Int where 0 <= it <= 3
 data Progress { best: Map<Text, StarCount> = Map() }
 Progress is Json
 
-fn Progress.stars_on(self, number: Int) -> StarCount { @best.get("{number}") else 0 }
+fn Progress.stars_on(self, number: Int) -> StarCount {
+  // A street shows no stars but those that were saved for it.
+  claim result == 0 or @best.get("{number}") == result
+
+  @best.get("{number}") else 0
+}
 
 fn Progress.record(edit self, number: Int, count: StarCount) {
   claim @stars_on(number) == max(count, old @stars_on(number))
@@ -26,7 +31,11 @@ pub live total_stars = @saved.value.best.values().sum(count => Int(count))
 
 pub fn stars_on(number: Int) -> StarCount { @saved.value.stars_on(number) }
 
-pub fn record(number: Int, count: StarCount) { @saved.change(it => it.record(number, count)) }
+pub fn record(number: Int, count: StarCount) {
+  claim Progress.record(number: number, count: count) called
+
+  @saved.change(it => it.record(number, count))
+}
 
 pub fn first_unfinished(from: Int) -> Int {
   var number = from
