@@ -87,7 +87,7 @@ pub fn Script.position(self, cursor: Cursor) -> Vector {
   lying = Vector { x: F64(beat.spot.x), y: F64(beat.spot.height) + flight.radius_of(@heft) }
   held = flight.release_point(beat.spot)
   match beat.deed {
-    :throwing(flown) => path_so_far(flown, cursor.progress).last() else held
+    :throwing(flown) => path_so_far(flown, cursor.progress).last() else panic("it has no path")
     :fetching => lying
     :floating_home => {
       eased = (1.0 - (cursor.progress * pi).cos()) / 2.0
