@@ -16,6 +16,32 @@ has the rules and the keys. The browser keeps your stars, but not a street that'
 
 It's written in Stet, whose pages are experimental. It has only been tried in Chromium.
 
+## Questions for the owner
+
+The brief doesn't settle these. The first two should be answered before a release.
+
+1. **Should a hint still cost its star after Start over?** Today Start over forgets the hint but keeps
+   its aim, so Hint, Aim for me, Start over and Throw can earn "No undo or hints". The alternative is
+   to remember help until the street is won. To outlast a reload, that would have to be saved.
+2. **Should damaged stars be rescued?** One bad entry, as after an edit by hand, makes the page start
+   from none on every street, without saying so. The next win replaces them, and the old text is kept
+   under the key `progress.unread`. The alternative is to keep the good entries, or to show a notice.
+3. **Should an undone throw count against "Nothing came home"?** Today it doesn't, so Undo costs one
+   star and not two.
+4. **Should the list of streets show numbers 13 to 60?** Today it links only to the first that's
+   unfinished. Their stars count in the total, but you can't see each street's, and to replay one you
+   have to use Back or edit the address.
+5. **May Undo give away a win?** It grays out as soon as the winning throw leaves your hand, and stays
+   on if that throw will come home. The alternative is to have no Undo while the last one is in the air.
+6. **Should the binoculars follow a whole trip?** They look at one stop, so they show a neighbor
+   throwing it on who would send it home after having it earlier on that trip. Following the trip
+   would give away more of the puzzle.
+7. **Should a half-played street be protected?** A reload, Back or the R key discards it at once. The
+   alternative is to save it, or to ask first.
+8. **Do two wins at the same instant matter?** One is lost if two tabs save within a few milliseconds,
+   which takes a script to do. The alternative is to save each street under its own key, and to move
+   everyone's stars over.
+
 ## Where the brief was open
 
 - **"The same one twice" lasts for the whole street.** Someone who threw a zucchini on will send it
@@ -91,6 +117,9 @@ say nothing of a call that panics, as one would on a street that had no yard of 
 - **The hints and "No route left"** are compared with a plain search that has its own rules, and tries
   every throw, misses included. That's done in every position that can arise on the 60 streets, where
   the hints get one aim for each chain of yards, and in generated games, where they get every aim.
+- **What the handmade streets' advice says** about their own yards is compared with every throw there.
+- **The layout** of two streets has no overlapping controls or labels, at every tenth width from 321 to
+  1191 pixels.
 - **All that the page shows and does,** including the playback, the keys, touch, which stars it saves,
   and that the picture has each zucchini once. Generated key presses are compared with a plain record
   of the throws. The sounds are played in tests, but nothing listens to them.
