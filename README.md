@@ -16,46 +16,58 @@ has the rules and the keys. The browser keeps your stars, but not a street that'
 
 It's written in Stet, whose pages are experimental. It has only been tried in Chromium.
 
-## Questions for the owner
+## The rules
 
-The brief doesn't settle these. The first two should be answered before a release.
+SPEC.md is the brief, and these add to it. Three must always hold:
 
-1. **Should a hint still cost its star after Start over?** Today Start over forgets the hint but keeps
-   its aim, so Hint, Aim for me, Start over and Throw can earn "No undo or hints". The alternative is
-   to remember help until the street is won. To outlast a reload, that would have to be saved.
-2. **Should damaged stars be rescued?** One bad entry, as after an edit by hand, makes the page start
-   from none on every street, without saying so. The next win replaces them, and the old text is kept
-   under the key `progress.unread`. The alternative is to keep the good entries, or to show a notice.
-3. **Should an undone throw count against "Nothing came home"?** Today it doesn't, so Undo costs one
-   star and not two.
-4. **Should the list of streets show numbers 13 to 60?** Today it links only to the first that's
-   unfinished. Their stars count in the total, but you can't see each street's, and to replay one you
-   have to use Back or edit the address.
-5. **May Undo give away a win?** It grays out as soon as the winning throw leaves your hand, and stays
-   on if that throw will come home. The alternative is to have no Undo while the last one is in the air.
-6. **Should the binoculars follow a whole trip?** They look at one stop, so they show a neighbor
-   throwing it on who would send it home after having it earlier on that trip. Following the trip
-   would give away more of the puzzle.
-7. **Should a half-played street be protected?** A reload, Back or the R key discards it at once. The
-   alternative is to save it, or to ask first.
-8. **Do two wins at the same instant matter?** One is lost if two tabs save within a few milliseconds,
-   which takes a script to do. The alternative is to save each street under its own key, and to move
-   everyone's stars over.
+- A win never earns "No undo or hints" if you've asked for a hint since you opened that street or last
+  won it.
+- While the last zucchini is on its trip, nothing about Undo tells you how it will end.
+- Stars that you've already earned are all kept.
 
-## Where the brief was open
+### The street
 
 - **"The same one twice" lasts for the whole street.** Someone who threw a zucchini on will send it
   home if it reaches them on a later throw too. Undo and Start over make them forget.
 - **"Before the rest come flying back" is a limit of three.** The third throw that comes home loses
   the street. One that lands in your own yard counts, whoever threw it.
 - **A zucchini is returned by balloon,** since a neighbor's own throw never varies.
-- **Stars are for one attempt.** A throw that's undone no longer counts as having come home, and Start
-  over forgets that you used Undo or a hint.
-- **A hint** gilds the spots from which the one in your hand is kept and the street can still be won.
-  So there are none once no route is left.
 - A neighbor has at most one wish, and lets go of a zucchini at hand height above where it stopped.
+- **The binoculars look at one stop.** They show a neighbor throwing it on who would send it home
+  after having it earlier on that trip.
 
-## The rules, and how they're checked
+### Hints, Undo and starting over
+
+- **A hint** gilds the spots from which the one in your hand is kept and the street can still be won.
+  So there are none once no route is left. Hint does nothing, and costs nothing, while it's grayed out.
+- **A hint costs the third star until you've won the street or opened it afresh.** Start over, Try
+  again and the R key don't give it back, however often they're pressed. They take the golden grass
+  away, keep your aim, and forgive an Undo. How to play names the three stars, and warns of this.
+- **Starting again after a win,** by any of those or by Play again, clears the hint and puts the aim
+  back to the street's opening aim. A win counts from the moment that it's thrown, so that goes for
+  starting over during the winning trip too.
+- **A reload, or coming from another street, opens a street afresh.** A player who remembers a hint's
+  numbers can then put them in again, and earn the star. That's the limit of the rule.
+- **There's no Undo while the basket's last zucchini is on its trip,** however that will end. The button
+  is grayed out, and the U key does nothing. Undo works again once it has come home, and during any
+  other trip, but not after a win.
+- **An undone throw doesn't count as having come home,** so Undo costs one star and not two.
+- **A half-played street isn't protected.** A reload, Back or the R key discards it at once.
+
+### Your stars, and the list of streets
+
+- **A win is saved as it's thrown,** and each street keeps its best.
+- **The list shows all 60 streets,** each with its number, name, faces and stars. Numbers 13 to 60 have
+  a heading of their own, and a link to the first of them that's unfinished. The list opens without a
+  wait, with the street that you're on marked and in view. Close and the total of stars stay in view as
+  it scrolls. Picking the street that you're on only closes the list.
+- **Damaged stars aren't rescued.** One bad entry, as after an edit by hand, makes the page start from
+  none on every street, without saying so. The next win replaces them, and the old text is kept under
+  the key `progress.unread`.
+- **Two wins at the same instant don't matter.** A browser has no lock on its storage, so if two tabs
+  save a win within a few milliseconds, one of those wins can be lost.
+
+## How the rules are checked
 
 ### Proved
 
@@ -129,9 +141,7 @@ flights, also run `stet test --js site/src/town.tests site/src/outlook.tests`.
 
 ### Checked as it runs
 
-Saved stars are checked as they're read. If they can't be read, as after an edit by hand, the page
-starts from none. A browser has no lock on its storage, so if two tabs save a win within a few
-milliseconds, one of those wins can be lost.
+Saved stars are checked as they're read.
 
 ## The code
 
