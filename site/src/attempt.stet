@@ -1,4 +1,5 @@
-// One go at a street: the game so far, the zucchini in your hand, and the help that you've had.
+// Your go at a street: the game so far, the zucchini in your hand, and the help that you've had.
+import ./aiming
 import ./game { Game }
 import ./neighbors { Aim }
 import ./stars { Star }
@@ -12,7 +13,8 @@ pub type Attempt {
   pub readonly chosen: Int = 0,  // The number of the zucchini that's in your hand, or on its trip.
   pub readonly is_playing_back: Bool = false,
   pub readonly wants_hint: Bool = false,
-  pub readonly was_aided: Bool = false,
+  pub readonly was_hinted: Bool = false,
+  pub readonly was_undone: Bool = false,
 }
   // Whenever you can throw, the one in your hand is in the basket.
   claim if @can_throw() { @game.basket().has(@chosen) }
@@ -32,22 +34,33 @@ pub type Attempt {
       and before.basket().has(@game.turns[i].number)
   }
 
-  // Only a throw or Undo changes the game, or what Undo would bring back.
-  claim every method except [throw, undo] { @game == old @game and @earlier == old @earlier }
+  // Only a throw, Undo or starting over changes the game, or what Undo would bring back.
+  claim every method except [throw, undo, start_over] {
+    @game == old @game and @earlier == old @earlier
+  }
 
-  // No hint is free, only a hint or Undo counts as help, and help is never forgotten.
-  claim if @wants_hint { @was_aided }
-  claim every method except [ask_for_hint, undo] { @was_aided == old @was_aided }
-  claim every method { @was_aided or not old @was_aided }
+  // No hint is free, only a hint or Undo counts as help, and only starting over forgets either.
+  claim if @wants_hint { @was_hinted }
+  claim every method except [ask_for_hint, start_over] { @was_hinted == old @was_hinted }
+  claim every method except [undo, start_over] { @was_undone == old @was_undone }
 
-  // A win is final, so the stars that are shown are those that were saved.
+  // Once you've had a hint, nothing that you do earns its star on the next win.
   claim every method {
-    if old @game.standing() == :won { @game == old @game and @was_aided == old @was_aided }
+    if old (@was_hinted and @game.standing() != :won) {
+      @was_hinted and not @stars().has(:unaided)
+    }
+  }
+
+  // A win stands until you start over, so the stars that are shown are those that were saved.
+  claim every method except [start_over] {
+    if old @game.standing() == :won {
+      @game == old @game and @was_hinted == old @was_hinted and @was_undone == old @was_undone
+    }
   }
 
 pub fn Attempt.new(take plan: Street) -> Attempt {
   claim result.game.street == plan and result.game.turns.is_empty()
-  claim not result.is_playing_back and not result.was_aided
+  claim not result.is_playing_back and not result.was_hinted and not result.was_undone
 
   Attempt { game: Game(plan) }
 }
@@ -90,9 +103,9 @@ pub fn Attempt.basket(self) -> List<Int> {
 }
 
 pub fn Attempt.stars(self) -> List<Star> {
-  claim result == stars.earned(@game, @was_aided)
+  claim result == stars.earned(@game, @was_hinted or @was_undone)
 
-  stars.earned(@game, @was_aided)
+  stars.earned(@game, @was_hinted or @was_undone)
 }
 
 pub fn Attempt.choose(edit self, number: Int) {
@@ -142,7 +155,7 @@ pub fn Attempt.undo(edit self) -> Aim? {
       and aim == (old @game).turns[@game.turns.size].trip.legs[0].aim
   }
 
-  claim if result is not none { @can_throw() and @was_aided and not @wants_hint }
+  claim if result is not none { @can_throw() and @was_undone and not @wants_hint }
 
   if not @can_undo() { return none }
   turn = @game.turns[@game.turns.size - 1]
@@ -151,7 +164,7 @@ pub fn Attempt.undo(edit self) -> Aim? {
   @chosen = number
   @is_playing_back = false
   @wants_hint = false
-  @was_aided = true
+  @was_undone = true
   aim
 }
 
@@ -162,8 +175,22 @@ pub fn Attempt.ask_for_hint(edit self) {
   claim @chosen == old @chosen and @can_throw() == old @can_throw()
 
   if not @can_throw() { return }
-  @was_aided = true
+  @was_hinted = true
   @wants_hint = true
+}
+
+// Refills the basket. Only a win clears a hint, and then this returns the aim to go back to, since
+// the one that you're left with may be the hint's.
+pub fn Attempt.start_over(edit self) -> Aim? {
+  spec had_won = old @game.standing() == :won
+  claim @game.street == old @game.street and @game.turns.is_empty()
+  claim not @is_playing_back and not @wants_hint and not @was_undone
+  claim @was_hinted == (old @was_hinted and not had_won)
+  claim if had_won { result == aiming.to_begin(@game.street) } else { result is none }
+
+  is_won = @game.standing() == :won
+  self = Attempt { game: Game(@game.street), was_hinted: @was_hinted and not is_won }
+  if is_won { aiming.to_begin(@game.street) } else { none }
 }
 
 // Undo gives back exactly the game before the throw, whether or not its trip has been played back.

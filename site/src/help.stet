@@ -4,6 +4,8 @@ import widgets/dialog { Dialog }
 import widgets/shortcuts
 import ./game { max_homecomings }
 import ./keys
+import ./stars { Star }
+import ./words
 
 pub view Help(on.close) {
   <Dialog class="help" aria-label="How to play" on.close={on.close()}>
@@ -40,6 +42,12 @@ pub view Help(on.close) {
           "Slide the "
           <b>"binoculars"</b>
           " to see what would happen at any spot. That's always free."
+        </p>
+        <p>
+          "A street has "
+          <b>"three stars: "</b>
+          "{words.list(Star.all.map(star => "“{star.label}”"))}. "
+          "Start over doesn't give back the star that a hint costs, though it forgives an Undo."
         </p>
       </div>
       <shortcuts.Sheet class="wide-only" commands={keys.commands}/>

@@ -15,7 +15,8 @@ data Model {
   throws: List<(Int, Aim)> = [],
   in_hand: Int = 0,
   is_in_the_air: Bool = false,
-  was_aided: Bool = false,
+  was_hinted: Bool = false,
+  was_undone: Bool = false,
   best_stars: Int = 0,
 }
 
@@ -31,7 +32,9 @@ fn Model.can_throw(self) -> Bool { not @is_in_the_air and @game().standing() == 
 
 fn Model.stars(self) -> Int {
   if @game().standing() != :won { return 0 }
-  [true, @throws.size == @plan.crop.size, not @was_aided].count(is_earned => is_earned)
+  [true, @throws.size == @plan.crop.size, not @was_hinted and not @was_undone].count(
+    is_earned => is_earned
+  )
 }
 
 fn Model.throw(edit self, tab: BrowserTab, aim: Aim) {
@@ -71,18 +74,22 @@ fn Model.perform(edit self, tab: BrowserTab, step: Step) {
     }
     :hint => {
       tab.press("h")
-      if @can_throw() { @was_aided = true }
+      if @can_throw() { @was_hinted = true }
     }
     :undo => {
       tab.press("u")
       if @game().standing() == :won { return }
       (number, aim) = @throws.pop() else return
-      (@in_hand, @is_in_the_air, @was_aided) = (number, false, true)
+      (@in_hand, @is_in_the_air, @was_undone) = (number, false, true)
       expect aim_of(tab) == "{aim.angle} {aim.strength}"
     }
     :start_over => {
+      (has_won, aim_before) = (@game().standing() == :won, aim_of(tab))
       tab.press("r")
-      self = Model { plan: @plan, best_stars: @best_stars }
+      self = Model { plan: @plan, was_hinted: @was_hinted and not has_won, best_stars: @best_stars }
+
+      // Both of the streets that are tried open with this aim.
+      expect aim_of(tab) == if has_won { "30 44" } else { aim_before }
     }
   }
 }

@@ -93,4 +93,6 @@ pub fn open(wanted: StreetNumber) {
   @attempt = Attempt(plan)
 }
 
-pub fn start_over() { @attempt = Attempt(@attempt.game.street) }
+pub fn start_over() {
+  if @attempt.start_over() is some(opening) { @aim = opening }
+}
