@@ -71,10 +71,15 @@ pub fn Attempt.can_throw(self) -> Bool {
   not @is_playing_back and @game.standing() == :playing
 }
 
+// A win can't be undone. So as not to give one away, nor can any trip of the last zucchini, until
+// it has come home.
 pub fn Attempt.can_undo(self) -> Bool {
-  claim result == (not @game.turns.is_empty() and @game.standing() != :won)
+  spec is_last_on_its_trip = @is_playing_back
+    and every number, zucchini in @game.crop { number == @chosen or zucchini.keeper is not none }
+  claim result
+    == (not @game.turns.is_empty() and @game.standing() != :won and not is_last_on_its_trip)
 
-  not @earlier.is_empty() and @game.standing() != :won
+  not @earlier.is_empty() and not @basket().is_empty()
 }
 
 // Until a trip has been played back, the page shows the game as it was before.
@@ -193,15 +198,28 @@ pub fn Attempt.start_over(edit self) -> Aim? {
   if is_won { aiming.to_begin(@game.street) } else { none }
 }
 
-// Undo gives back exactly the game before the throw, whether or not its trip has been played back.
+// Undo gives back exactly the game before the throw. Unless that was the last zucchini, its trip
+// doesn't have to have been played back.
 pub fn undo_reverses_a_throw(start: Attempt, aim: Aim, is_watched: Bool) -> Bool {
   claim result
 
   var attempt = copy start
   if not attempt.throw(aim) or attempt.game.standing() == :won { return true }
-  if is_watched { attempt.finish_trip() }
+  if is_watched or attempt.basket().is_empty() { attempt.finish_trip() }
   attempt.undo() == aim
     and attempt.game == start.game
     and attempt.earlier == start.earlier
     and attempt.chosen == start.chosen
+}
+
+// While a throw is on its trip, Undo looks and acts just as it would for any other aim.
+pub fn undo_gives_nothing_away(start: Attempt, aim: Aim, other_aim: Aim) -> Bool {
+  claim result
+
+  var one = copy start, other = copy start
+  if not one.throw(aim) or not other.throw(other_aim) { return true }
+  one.can_undo() == other.can_undo()
+    and (one.undo() is none) == (other.undo() is none)
+    and one.shown() == other.shown()
+    and one.is_playing_back == other.is_playing_back
 }

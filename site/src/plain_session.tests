@@ -30,6 +30,11 @@ fn Model.game(self, is_as_shown: Bool = false) -> Game {
 
 fn Model.can_throw(self) -> Bool { not @is_in_the_air and @game().standing() == :playing }
 
+fn Model.can_undo(self) -> Bool {
+  is_last_in_the_air = @is_in_the_air and @game(is_as_shown: true).basket().size == 1
+  not @throws.is_empty() and not is_last_in_the_air and @game().standing() != :won
+}
+
 fn Model.stars(self) -> Int {
   if @game().standing() != :won { return 0 }
   [true, @throws.size == @plan.crop.size, not @was_hinted and not @was_undone].count(
@@ -78,8 +83,8 @@ fn Model.perform(edit self, tab: BrowserTab, step: Step) {
     }
     :undo => {
       tab.press("u")
-      if @game().standing() == :won { return }
-      (number, aim) = @throws.pop() else return
+      if not @can_undo() { return }
+      (number, aim) = @throws.pop() else panic("there's a throw to undo")
       (@in_hand, @is_in_the_air, @was_undone) = (number, false, true)
       expect aim_of(tab) == "{aim.angle} {aim.strength}"
     }
@@ -101,6 +106,7 @@ fn Model.expect_shown(self, tab: BrowserTab, street_number: Int) {
   expect tab.count(css(".street .zucchini")) == @plan.crop.size
   expect tab.is_visible("Came home: {game.homecomings()} of 3")
   expect tab.is_disabled("Throw") == not @can_throw()
+  expect tab.is_disabled("Undo") == not @can_undo()
   expect tab.count(css(".verdict .earned")) == if @is_in_the_air { 0 } else { @stars() }
   expect tab.stored(:local, "progress")
     == if @best_stars > 0 { "\{\"best\":\{\"{street_number}\":{@best_stars}}}" } else { none }
