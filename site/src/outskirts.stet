@@ -2,7 +2,7 @@
 import random { Rng }
 import ./neighbors { Neighbor }
 import ./routes { Reach }
-import ./street { Heft, Owner, Prop, PropKind, Street, Wish }
+import ./street { Heft, Owner, Owners, Prop, PropKind, Street, Wish }
 import ./trip
 
 // Wishes are chosen by what these few angles can reach, which is quick, and leaves room for error.
@@ -36,11 +36,17 @@ pub fn street_at(index: Int) -> Street {
   plan = random_layout(seeds[index])
   Street {
     ..plan,
-    name: "{first_names[index % first_names.size]} {last_names[index % last_names.size]}",
+    name: name_at(index),
     advice: "You're past the edge of town, and nobody has mapped this street.",
     wishes: hardest_wishes(plan).map(candidate => candidate.wish),
   }
 }
+
+pub fn name_at(index: Int) -> Text {
+  "{first_names[index % first_names.size]} {last_names[index % last_names.size]}"
+}
+
+pub fn owners_at(index: Int) -> Owners { random_layout(seeds[index]).owners }
 
 fn random_layout(seed: Int) -> Street {
   var rng = random.new(seed)

@@ -30,7 +30,8 @@ li a[aria-current] { border-color: var(--primary) }
 .faces :global(svg) { width: 1.6rem; height: 1.6rem }
 .stars { color: var(--muted-foreground) }
 .earned :global(svg) { fill: #ffcb3d; stroke: #a86f00 }
-.outskirts { margin: 0.9rem 0 0; text-align: center; font-size: 0.9rem }
+h3 { margin: 1.25rem 0 0; font: italic 700 1.2rem var(--font-heading) }
+.outskirts { margin: 0.25rem 0 0; font-size: 0.9rem }
 
 @media (max-width: 640px) {
   ol { grid-template-columns: 1fr 1fr }

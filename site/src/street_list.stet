@@ -4,7 +4,7 @@ import widgets/dialog { Dialog }
 import ./art/people { Portrait }
 import ./progress
 import ./session
-import ./town { street_count }
+import ./town { StreetNumber, street_count }
 import ./handmade
 
 pub view StreetList(on.close) {
@@ -16,24 +16,7 @@ pub view StreetList(on.close) {
         <Icon name={icons.x}/>
       </button>
     </header>
-    <ol>
-      for index, plan in handmade.streets key index {
-        number = index + 1
-        <li>
-          <a
-            href="/?street={number}"
-            aria-current={if number == session.number { "page" }}
-            on.click={on.close()}
-          >
-            <b>"{number}. {plan.name}"</b>
-            <span class="faces">
-              for yard, owner in plan.owners key yard { <Portrait person={owner}/> }
-            </span>
-            <Stars count={progress.stars_on(number)}/>
-          </a>
-        </li>
-      }
-    </ol>
+    <Streets first={1} last={handmade.streets.size} on.leave={on.close()}/>
     <Outskirts on.leave={on.close()}/>
   </Dialog>
 }
@@ -42,10 +25,33 @@ view Outskirts(on.leave) {
   first = handmade.streets.size + 1
   next = min(progress.first_unfinished(first), street_count)
 
+  <h3>"Out of town"</h3>
   <p class="outskirts">
     "Streets {first} to {street_count} are out of town, and harder. "
     <a href="/?street={next}" on.click={on.leave()}>"Go to number {next}"</a>
   </p>
+  <Streets first={first} last={street_count} on.leave={on.leave()}/>
+}
+
+view Streets(first: StreetNumber, last: StreetNumber, on.leave) {
+  <ol start={first}>
+    for number in first..=last {
+      listing = town.listing_at(number)
+      <li>
+        <a
+          href="/?street={number}"
+          aria-current={if number == session.number { "page" }}
+          on.click={on.leave()}
+        >
+          <b>"{number}. {listing.name}"</b>
+          <span class="faces">
+            for yard, owner in listing.owners key yard { <Portrait person={owner}/> }
+          </span>
+          <Stars count={progress.stars_on(number)}/>
+        </a>
+      </li>
+    }
+  </ol>
 }
 
 view Stars(count: Int) {

@@ -1,13 +1,16 @@
 import test_tabs { BrowserTab, css, open_blank_tab, wait }
+import ./town
 import ./playing { basket, open_muted, set_aim, throw }
 
 with test_tabs
 
 fn street_name(tab: BrowserTab) -> Text { tab.texts(css("hgroup h2")).join("") }
 
+fn link_to(number: Int) -> Text { "dialog li a[href='/?street={number}']" }
+
 fn first_stars(tab: BrowserTab) -> Text {
   tab.click("Streets")
-  label = tab.name_of(css("li:first-child .stars"))
+  label = tab.name_of(css("{link_to(1)} .stars"))
   tab.click("Close")
   label
 }
@@ -68,4 +71,35 @@ test "the list leads out of town, to the first street there that you haven't fin
   tab.click("Streets")
   tab.click("Go to number 14")
   expect street_name(tab) == "14. Fritter Road" and basket(tab) == ["small", "medium", "giant"]
+}
+
+test "the list has all 60 streets with their stars, and opens any of them" {
+  tab = open_blank_tab()
+  tab.store(:local, "progress", `{"best":{"1":3,"13":2,"60":1}}`)
+  tab.visit("/")
+  tab.click("Streets")
+  expect tab.count(css("dialog li")) == 60 and tab.is_visible("6 stars so far")
+  expect tab.count(css(".stars .earned")) == 6
+  for (number, title, stars) in [(13, "13. Compost Lane", 2), (60, "60. Trowel Loop", 1)] {
+    expect tab.texts(css("{link_to(number)} b")) == [title]
+    expect tab.name_of(css("{link_to(number)} .stars")) == "{stars} of 3 stars"
+    expect tab.count(css("{link_to(number)} .earned")) == stars
+  }
+
+  tab.click(css("a", showing: "37. Wheelbarrow Lane"))
+  expect tab.count(css("dialog")) == 0 and street_name(tab) == "37. Wheelbarrow Lane"
+}
+
+test "the streets are in order with their faces, and those out of town have their own heading" {
+  tab = open_muted("/")
+  tab.click("Streets")
+  titles = tab.texts(css("dialog li b"))
+  for number in 1..=60 {
+    listing = town.listing_at(number)
+    expect titles[number - 1] == "{number}. {listing.name}"
+    expect tab.count(css("{link_to(number)} .portrait")) == listing.owners.size
+  }
+
+  expect tab.texts(css("dialog h3")) == ["Out of town"]
+  expect tab.texts(css("dialog h3 ~ ol b")) == titles[12..].list()
 }

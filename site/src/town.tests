@@ -17,6 +17,12 @@ test "every street is sound, and can be won" {
   expect names.size == street_count
 }
 
+test "every street is listed with its own name and people" {
+  number = each(1..=street_count)
+  plan = street_at(number)
+  expect listing_at(number) == Listing { name: plan.name, owners: plan.owners }
+}
+
 // Nobody lives there twice, and each wish is that of someone different who lives there.
 fn expect_sensible_wishes(plan: Street) {
   expect Set.of(plan.owners).size == plan.owners.size and plan.owners.has(:you)
