@@ -46,9 +46,7 @@ pub type Attempt {
 
   // Once you've had a hint, nothing that you do earns its star on the next win.
   claim every method {
-    if old (@was_hinted and @game.standing() != :won) {
-      @was_hinted and not @stars().has(:unaided)
-    }
+    if old (@was_hinted and @game.standing() != :won) { @was_hinted and not @stars().has(:unaided) }
   }
 
   // A win stands until you start over, so the stars that are shown are those that were saved.

@@ -1,4 +1,18 @@
-.street-list { width: min(54rem, 100vw - 1.5rem); max-width: none }
+.street-list {
+  width: min(54rem, 100vw - 1.5rem);
+  max-width: none;
+  padding-top: 0;
+  scroll-padding-block: 6rem 3rem; /* A street that's scrolled to stays clear of the header. */
+}
+
+header {
+  position: sticky;
+  top: 0;
+  z-index: 1;
+  padding-block: 1.25rem 0.75rem;
+  border-bottom: 1px solid var(--border);
+  background: inherit;
+}
 
 ol {
   display: grid;
@@ -36,4 +50,14 @@ h3 { margin: 1.25rem 0 0; font: italic 700 1.2rem var(--font-heading) }
 @media (max-width: 640px) {
   ol { grid-template-columns: 1fr 1fr }
   .faces :global(svg) { width: 1.15rem; height: 1.15rem }
+}
+
+@media (max-width: 420px) {
+  .street-list { padding-inline: 0.75rem }
+  .street-list header { gap: 0.5rem; font-size: 0.9rem }
+  .street-list h2 { font-size: 1.2rem }
+}
+
+@media (max-width: 350px) {
+  li a { padding-inline: 0.4rem }
 }

@@ -8,6 +8,8 @@ import ./town { StreetNumber, street_count }
 import ./handmade
 
 pub view StreetList(on.close) {
+  task show_current_street { Window.scroll_into_view("street-{session.number}") }
+
   <Dialog class="street-list" aria-label="Streets" on.close={on.close()}>
     <header>
       <h2>"Pick a street"</h2>
@@ -39,6 +41,7 @@ view Streets(first: StreetNumber, last: StreetNumber, on.leave) {
       listing = town.listing_at(number)
       <li>
         <a
+          id="street-{number}"
           href="/?street={number}"
           aria-current={if number == session.number { "page" }}
           on.click={on.leave()}

@@ -1,4 +1,4 @@
-import test_tabs { BrowserTab, css, open_blank_tab, wait }
+import test_tabs { BoundingBox, BrowserTab, css, open_blank_tab, wait }
 import ./town
 import ./playing { basket, open_muted, set_aim, throw }
 
@@ -102,4 +102,49 @@ test "the streets are in order with their faces, and those out of town have thei
 
   expect tab.texts(css("dialog h3")) == ["Out of town"]
   expect tab.texts(css("dialog h3 ~ ol b")) == titles[12..].list()
+}
+
+fn is_inside(inner: BoundingBox, outer: BoundingBox) -> Bool {
+  outer.x <= inner.x
+    and inner.x + inner.width <= outer.x + outer.width
+    and outer.y <= inner.y
+    and inner.y + inner.height <= outer.y + outer.height
+}
+
+fn expect_header_in_view(tab: BrowserTab, width: Int, height: Int) {
+  list = tab.bounding_box(css("dialog"))
+  expect is_inside(list, BoundingBox { x: 0.0, y: 0.0, width: F64(width), height: F64(height) })
+  expect is_inside(tab.bounding_box("Close"), list)
+  expect is_inside(tab.bounding_box(css("dialog header span", text: "180 stars so far")), list)
+  expect not tab.overflows_horizontally(css("dialog"))
+}
+
+test "the list opens at the street that you're on, and keeps Close and the total in view" {
+  set_time_limit(120s)
+  (width, height) = each((390, 844), (1280, 800), (320, 568), (667, 375))
+  tab = open_blank_tab()
+  tab.resize(width, height)
+  best = List.filled_by(60, i => "\"{i + 1}\":3").join(",")
+  tab.store(:local, "progress", "\{\"best\":\{{best}}}")
+
+  for (number, title) in [
+    (60, "60. Trowel Loop"),
+    (37, "37. Wheelbarrow Lane"),
+    (1, "1. Welcome Lane"),
+  ] {
+    tab.visit("/?street={number}")
+    tab.click("Streets")
+    expect tab.texts(css("dialog [aria-current=page] b")) == [title]
+    marked = tab.bounding_box(css(link_to(number)))
+    expect is_inside(marked, tab.bounding_box(css("dialog")))
+    expect not marked.overlaps(tab.bounding_box(css("dialog header")))
+    expect_header_in_view(tab, width, height)
+  }
+
+  before = tab.bounding_box(css(link_to(1)))
+  tab.scroll_by(css("dialog"), 0.0, 600.0)
+  expect tab.bounding_box(css(link_to(1))).y < before.y - 500.0
+  expect_header_in_view(tab, width, height)
+  tab.click("Close")
+  expect tab.count(css("dialog")) == 0
 }
