@@ -34,6 +34,13 @@ pub type Attempt {
       and before.basket().has(@game.turns[i].number)
   }
 
+  // The trip that's played back moves no other zucchini.
+  claim if @is_playing_back {
+    every number, zucchini in @game.crop {
+      number == @chosen or @earlier[@earlier.size - 1].crop[number] == zucchini
+    }
+  }
+
   // Only a throw, Undo or starting over changes the game, or what Undo would bring back.
   claim every method except [throw, undo, start_over] {
     @game == old @game and @earlier == old @earlier

@@ -1,4 +1,5 @@
 // All of the streets, by number.
+import ./flight
 import ./handmade
 import ./outskirts
 import ./street { Owners, Street }
@@ -14,8 +15,10 @@ pub fn street_at(number: StreetNumber) -> Street {
 // What the list of streets shows of one.
 pub data Listing { name: Text, owners: Owners }
 
-// This doesn't call `street_at`, which takes a search to find the wishes of a street out of town.
 pub fn listing_at(number: StreetNumber) -> Listing {
+  // The list has to open at once, so it can't wait for the search that picks a street's wishes.
+  claim flight.fly never called
+
   if handmade.streets.get(number - 1) is some(plan) {
     return Listing { name: plan.name, owners: plan.owners }
   }
