@@ -91,9 +91,14 @@ An attempt at a street, and its stars (attempt.stet, stars.stet and progress.ste
 
 - Whenever you can throw, the one in your hand is in the basket, and it's the one that's thrown.
 - Undo gives back exactly the game before the last throw, however many are undone, with that
-  zucchini and its aim. It's refused only before the first throw and after a win.
+  zucchini and its aim. It's refused before the first throw, after a win and while the last zucchini
+  is on its trip, and at no other time. During a trip, that never depends on how you aimed.
 - The first star is earned just when the basket is empty. The second also needs that no throw came
-  home, and the third that you haven't used Undo or asked for a hint since you last started over.
+  home, and the third that no hint or Undo counts against you.
+- Once you've had a hint, the next win can't earn the third star, however often you start over.
+  Starting over forgives an Undo and takes the hint off the street. After a win, and only then, it clears
+  the hint's cost and gives the opening aim. That the page uses that aim, and when it opens a street
+  afresh, are only tested.
 - Asking for a hint leaves the same one in your hand.
 - The rule for saving a win keeps the better of the old and new stars for that street, and changes no
   other's. The function that saves always calls that rule, and the compiler checks that only it and the
@@ -111,6 +116,9 @@ The binoculars and the hints, in part (outlook.stet, routes.stet and proofs/rout
   every delivery to someone else possible, with any zucchini of that size that's left. Both are about
   one throw. That the search puts them together into the right answer for a whole street is only
   tested.
+
+Finding a street's name and faces for the list works out no throw (town.stet). That they're the right
+ones is only tested. How long the list takes to draw was measured by hand, at about 60 ms.
 
 The proofs stop at the page: they don't cover what it draws, or what it passes to these rules. They
 say nothing of a call that panics, as one would on a street that had no yard of yours.
@@ -131,7 +139,8 @@ say nothing of a call that panics, as one would on a street that had no yard of 
   the hints get one aim for each chain of yards, and in generated games, where they get every aim.
 - **What the handmade streets' advice says** about their own yards is compared with every throw there.
 - **The layout** of two streets has no overlapping controls or labels, at every tenth width from 321 to
-  1191 pixels.
+  1191 pixels. In four sizes of window, the list opens with your street in view, and keeps Close and the
+  total there as it scrolls.
 - **All that the page shows and does,** including the playback, the keys, touch, which stars it saves,
   and that the picture has each zucchini once. Generated key presses are compared with a plain record
   of the throws. The sounds are played in tests, but nothing listens to them.
