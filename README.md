@@ -2,7 +2,7 @@
 
 Everybody on the street has too many zucchini. Lob one over the fence, and whoever finds it hurls it
 on, until it reaches someone who wants that size, or comes home. It's a puzzle game in HTML and SVG,
-with 12 handmade streets and 48 that are grown from seeds.
+with 12 handmade streets, 48 that are grown from seeds, and an editor for making your own.
 
 Pick a zucchini, drag in the street or use the sliders to aim, and press **Throw**. Slide the
 **binoculars** to see how a yard's owner would throw from any spot. A street earns a star for an
@@ -18,12 +18,15 @@ It's written in Stet, whose pages are experimental. It has only been tried in Ch
 
 ## The rules
 
-SPEC.md is the brief, and these add to it. Three must always hold:
+SPEC.md is the brief, and these add to it. Six must always hold:
 
 - A win never earns "No undo or hints" if you've asked for a hint since you opened that street or last
   won it.
 - While the last zucchini is on its trip, nothing about Undo tells you how it will end.
 - Stars that you've already earned are all kept.
+- Every street that you're given to play can be won, whether you made it or opened a link.
+- A link gives your friend exactly your street.
+- Nothing that you do with made streets changes your stars on the 60.
 
 ### The street
 
@@ -66,6 +69,70 @@ SPEC.md is the brief, and these add to it. Three must always hold:
   the key `progress.unread`.
 - **Two wins at the same instant don't matter.** A browser has no lock on its storage, so if two tabs
   save a win within a few milliseconds, one of those wins can be lost.
+
+### Making a street
+
+- **Make a street,** in the list's header, opens the editor on a copy of the street that you're on, name
+  and all. Its picture follows each change, and the game's keys do nothing there. Cancel or Escape goes
+  back to the list, and leaves the game and My streets as they were.
+- **The limits:**
+  - A name of 1 to 30 characters, not counting spaces at its ends, which are dropped. An emoji, or a
+    letter with its accents, is one character.
+  - Three to six yards, in any order. Exactly one is yours, and no neighbor appears twice.
+  - Each neighbor wishes for one size or none, and somebody has a wish. The basket has one zucchini for
+    each wish, from left to right.
+  - A neighbor's yard may have one thing: a shed that tips left or right, a trampoline or a tree. Its
+    middle is 80 from the yard's left end, halfway along, or 80 from its right end.
+  - Any fence between two yards may be tall. A yard that's moved takes along the fence on its right.
+- **After each change,** the editor says "This street can be won", or names every wish that no order of
+  throws can fill. It never shows the route. While it works that out it says so, and you can go on editing.
+- **Save and play** is on only when the street as it now stands keeps the limits, can be won and has room
+  in My streets. Otherwise the reason is in view. If the browser won't save it, the editor says so, and
+  stays open.
+
+### My streets
+
+- **The list shows them first,** newest at the top, with name, faces and stars. Edit replaces one in its
+  place, and Delete asks first. A street that's deleted while you play it stays open.
+- **None is listed twice.** Saving one with the same name and layout as another leaves that one where it
+  is. An edit that makes two the same leaves one, in the edited one's place.
+- **There's room for 40.** A 41st is refused, with the reason, and none is dropped. Two tabs that each
+  save a 40th within a few milliseconds may both succeed.
+- **Saving in one tab never loses a street that another saved.** If the one that you're editing has been
+  changed or deleted in another tab meanwhile, yours is saved as a new one.
+- **A saved street that can't be read,** as after an edit by hand, isn't listed, and harms no other.
+
+### Playing a made street
+
+- **Every rule holds as on the 60,** but the winning card has no "Next street".
+- **Its address is its link,** so a reload or Back opens it afresh. Save and play on the very street that
+  you're on, with nothing changed, is like Start over, and doesn't give back a hint's star.
+- **Stars belong to the layout,** which is everything but the name. Renaming keeps them, a new layout has
+  none, and one that's changed back, or deleted and made again, has its old ones. They're saved even if
+  you haven't kept the street. They don't count in the list's total, even on a copy of one of the 60.
+
+### Links
+
+- **Copy link** copies the street's address, and says so. If the browser won't copy, it shows the address.
+- **A link's street joins My streets only on Keep this street.**
+- **A link that's cut short, breaks the limits or can't be won is refused.** The page says which, offers
+  the list, and changes nothing that's saved. Words that aren't in the form below break the limits.
+
+Old links have to go on working, so this form never changes. A new one would begin with another number.
+
+    /?made=1.NAME.YARD.YARD.YARD.end
+    /?made=1.5465737420526f77.walt-small.you.gus-tree-left-tall.mabel-medium.end
+
+`NAME` is the name's UTF-8 bytes in hex, which here is "Test Row". There's a `YARD` for each yard, from
+left to right, which is these words in this order, joined by `-`:
+
+| Word | It's one of | It's left out if |
+|-|-|-|
+| The owner | `you` `mabel` `gus` `priya` `otto` `june` `hank` `lucia` `walt` `noor` | |
+| The wish | `small` `medium` `giant` | there's no wish |
+| The thing | `shed_left` `shed_right` `trampoline` `tree` | there's no thing |
+| Where the thing is | `left` `middle` `right` | there's no thing |
+| The fence on its right | `tall` | it's low, or this is the last yard |
 
 ## How the rules are checked
 
