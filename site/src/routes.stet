@@ -1,7 +1,7 @@
 // Searches for the throws that can still empty the basket. proofs/routes.stet has the arguments
 // that let it skip most of them.
 import ./flight
-import ./game { Game }
+import ./game { Game, Zucchini }
 import ./neighbors { Aim, Neighbor, least_strength, widest_angle, your_best_strength }
 import ./street { Heft, Spot, Street }
 import ./trip { Trip }
@@ -100,10 +100,12 @@ pub fn Reach.good_trips(self, game: Game, number: Int) -> List<Trip> {
 // The deliveries of this zucchini that still leave a way for the others of its size. Other sizes
 // are unaffected, since they're wanted by other people.
 fn Reach.harmless_deliveries(self, game: Game, number: Int) -> List<Trip> {
+  heft = game.crop[number].heft
+  chains = @chains(game, heft)
   var good = List<Trip>()
   for _, trips in @deliveries(game, number).group_by(delivery => delivery.ending) {
     var after = game
-    if after.throw(number, trips[0].legs[0].aim) and @can_place_all(after, trips[0].heft) {
+    if after.throw(number, trips[0].legs[0].aim) and can_place_all(after, heft, chains) {
       good.extend(trips)
     }
   }
@@ -111,15 +113,55 @@ fn Reach.harmless_deliveries(self, game: Game, number: Int) -> List<Trip> {
   good
 }
 
+// The neighbors who would throw a zucchini on, in order, if nobody wanted it or knew it. Every real
+// trip is the start of one of these, so the orders of five twins can be tried without a flight.
+type Chain = List<Neighbor>
+
+fn Reach.chains(self, game: Game, heft: Heft) -> List<Chain> {
+  var chains = List<Chain>()
+  if game.wanting(heft).is_empty() { return chains }
+  for (size, _), aim in @aims {
+    if size != heft { continue }
+    chain = trip.follow(game.street, heft, aim, [], []).passers()
+    if not chains.has(chain) { chains.push(chain) }
+  }
+
+  chains
+}
+
+fn can_place_all(game: Game, heft: Heft, chains: [Chain]) -> Bool {
+  left = game.crop.filter(zucchini => zucchini.heft == heft and zucchini.keeper is none)
+  can_place(left, game.wanting(heft), chains)
+}
+
 // A throw that comes home never opens a route, so only deliveries need to be tried.
-fn Reach.can_place_all(self, game: Game, heft: Heft) -> Bool {
-  left = game.basket().filter(number => game.crop[number].heft == heft)
-  left.is_empty() or left.any(number => not @harmless_deliveries(game, number).is_empty())
+fn can_place(left: [Zucchini], waiting: [Neighbor], chains: [Chain]) -> Bool {
+  for i, zucchini in left {
+    // One that's just like an earlier one would fare no better.
+    if left[..i].has(zucchini) { continue }
+    others = left[..i].list() + left[i + 1..].list()
+    for keeper in Set.of(chains.filter_map(chain => keeper_on(chain, zucchini, waiting))) {
+      if can_place(others, waiting.filter(other => other != keeper), chains) { return true }
+    }
+  }
+
+  left.is_empty()
+}
+
+fn keeper_on(chain: [Neighbor], zucchini: Zucchini, waiting: [Neighbor]) -> Neighbor? {
+  for neighbor in chain {
+    if zucchini.known_to.has(neighbor) { return none }
+    if waiting.has(neighbor) { return neighbor }
+  }
+
+  none
 }
 
 // Every street can be won at the start, and until something comes home, no delivery closes a route.
 pub fn may_be_stuck(game: Game) -> Bool { game.homecomings() > 0 and game.standing() == :playing }
 
-pub fn Reach.can_win(self, game: Game) -> Bool { Heft.all.all(heft => @can_place_all(game, heft)) }
+pub fn Reach.can_win(self, game: Game) -> Bool {
+  Heft.all.all(heft => can_place_all(game, heft, @chains(game, heft)))
+}
 
 pub fn Reach.is_stuck(self, game: Game) -> Bool { may_be_stuck(game) and not @can_win(game) }

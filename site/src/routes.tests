@@ -61,3 +61,27 @@ test "a delivery isn't recommended if it would strand a twin" {
   good = reach.good_trips(game, 0)
   expect not good.is_empty() and good.all(found => found.keeper() == :walt)
 }
+
+// A made street may have these, and there are 14,400 ways to pair them off in turn.
+test "five twins are searched quickly, even when one of them has nowhere to go" {
+  wishers: List<Neighbor> = [:june, :gus, :otto, :lucia, :hank]
+  var plan = Street {
+    owners: wishers.map(neighbor => :neighbor(neighbor)),
+    wishes: wishers.map(neighbor => Wish { neighbor, heft: :small }),
+    crop: List.filled(5, :small),
+  }
+
+  plan.owners.insert(2, :you)
+
+  // Nothing has come home, so every delivery is a good one.
+  reach = Reach.of(plan, angles)
+  good = reach.good_trips(Game(plan), 0)
+  expect good.size == reach.deliveries(Game(plan), 0).size
+  expect Set.of(good.filter_map(found => found.keeper())) == Set.of(wishers)
+
+  fresh = List.filled(5, Zucchini { heft: :small })
+  known = Zucchini { heft: :small, known_to: wishers }
+  chains: List<Chain> = wishers.map(neighbor => [neighbor])
+  expect can_place(fresh, wishers, chains)
+  expect not can_place(fresh[..4].list() + [known], wishers, chains)
+}
