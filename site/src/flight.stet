@@ -18,6 +18,9 @@ const resting_speed = 14.0
 // A trampoline goes slack after this many bounces, or a giant would never come off it.
 const lively_bounces = 2
 
+// A zucchini that hangs in one place for this long is wedged between a treetop and the end wall.
+const wedged_steps = steps_a_second / 2
+
 // No flight should take this long. If one does, it ends on the grass below.
 const max_steps = 15 * steps_a_second
 
@@ -52,7 +55,7 @@ pub fn release_point(from: Spot) -> Vector {
 }
 
 pub fn fly(plan: Street, heft: Heft, from: Spot, aim: Aim) -> Flight {
-  solids = obstacles.of_street(plan)
+  var solids = obstacles.of_street(plan)
   build = build_of(heft)
   velocity = vector.leaning(aim.angle) * (F64(aim.strength) * build.pace)
   var body = Body { build, position: release_point(from), velocity }
@@ -61,10 +64,18 @@ pub fn fly(plan: Street, heft: Heft, from: Spot, aim: Aim) -> Flight {
     if body.advance(solids) is some(surface) { bumps.push(Bump { step, surface }) }
     path.push(body.position)
     if body.is_resting { break }
+
+    // It slips through the leaves, and drops straight down.
+    if step % wedged_steps == 0 and is_still(path[step - wedged_steps..]) {
+      solids.retain(solid => solid.surface != :leaves)
+      body.velocity = Vector {}
+    }
   }
 
   Flight { path, bumps, rest: body.spot() }
 }
+
+fn is_still(path: [Vector]) -> Bool { path.all(point => (point - path[0]).length() < 0.1) }
 
 // Moves on by one step, and returns the surface that it hit hard, if any.
 fn Body.advance(edit self, solids: [Obstacle]) -> Surface? {

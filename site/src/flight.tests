@@ -68,6 +68,13 @@ test "a treetop drops what hits it" {
   expect flight.bumps[0].surface == :leaves and flight.rest.x < 400
 }
 
+// No throw on the 60 streets does this, but Priya's can on a made one.
+test "one that's wedged between a treetop and the end wall soon drops to the grass" {
+  flight = lob(with_prop(:tree, 1120), :giant, 975, 14, 76)
+  expect flight.rest == Spot { x: 1176 } and flight.path.size < 5 * steps_a_second
+  expect flight.path[flight.path.size - 1].y.is_near(radius_of(:giant), 0.5)
+}
+
 test "every flight stays on the street, and stops where its path ends" (
   heft: Heft,
   aim: Aim,
