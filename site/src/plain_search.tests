@@ -1,11 +1,14 @@
 // Compares the hints and "No route left" with a plain search of every throw, misses included. It's
 // written from README.md, and shares only the flights and the street's plan with the game.
+import ./design
 import ./flight
 import ./game { Game }
 import ./neighbors { Aim, Neighbor }
 import ./routes { Reach }
+import ./samples
 import ./street { Heft, Owner, Spot, Street, Wish }
 import ./town { StreetNumber, street_count }
+import ./trial { Trial }
 
 // The yards that a zucchini would stop in if nobody kept it, until it's back with someone.
 type Chain = List<Owner>
@@ -168,7 +171,11 @@ test "with every throw of yours, they agree all through a game" (
   picks: [u16; 6],
 ) {
   set_time_limit(300s)
-  var search = Search(town.street_at(street_number))
+  expect_agreement_through_game(town.street_at(street_number), picks)
+}
+
+fn expect_agreement_through_game(take plan: Street, picks: [u16]) {
+  var search = Search(plan)
   reach = Reach.of(search.plan, routes.angles)
   var position = search.start(), game = Game(search.plan)
   for pick in picks {
@@ -180,4 +187,35 @@ test "with every throw of yours, they agree all through a game" (
     expect game.throw(move.number, aims[Int(pick) % aims.size])
     position = move.next
   }
+}
+
+// Everyone who keeps one in some game, whatever is thrown and in whatever order.
+fn Search.keepers(self) -> Set<Neighbor> {
+  var waiting: List<Position> = [@start()], found = Set.of([@start()]), keepers = Set<Neighbor>()
+  while waiting.pop() is some(position) {
+    for move in @moves(position) {
+      if move.next.keepers[move.number] is some(keeper) { keepers.add(keeper) }
+      if found.has(move.next) { continue }
+      found.add(move.next)
+      waiting.push(move.next)
+    }
+  }
+
+  keepers
+}
+
+test "a made street's trial agrees with a plain search on a win, and on the wishes that can't be filled" {
+  set_time_limit(300s)
+  layout = samples.random_layout(each(0..40))
+  var trial = Trial(layout), search = Search(design.street_of(layout))
+  while not trial.is_over() { trial.step() }
+  keepers = search.keepers()
+  expect trial.unfilled() == search.plan.wishes.filter(wish => not keepers.has(wish.neighbor))
+  expect trial.is_won() == search.can_win(search.start())
+  expect trial.is_won() == trial.unfilled().is_empty()
+}
+
+test "the hints agree all through a game of five giants" (picks: [u16; 6]) {
+  set_time_limit(300s)
+  expect_agreement_through_game(design.street_of(samples.giant_row.layout), picks)
 }
