@@ -7,6 +7,8 @@ import ./neighbors { Aim, least_strength, your_best_strength }
 import ./routes { angles }
 import ./street { Heft, Street, Wish }
 
+part proofs/trial
+
 // A step is short enough to fit between two frames.
 const angles_a_step = 4
 
@@ -66,6 +68,10 @@ pub fn Trial.step(edit self) {
 
 // Once the trial is over, these are the wishes that no order of throws can fill.
 pub fn Trial.unfilled(self) -> List<Wish> {
+  claim every wish: Wish {
+    result.has(wish) == @game.is_waiting(wish.neighbor, wish.heft)
+  }
+
   @game.street.wishes.filter(wish => not @game.has_kept_one(wish.neighbor))
 }
 

@@ -58,7 +58,7 @@ pub proof fn delivery_closes_nothing(
 
 // A delivery works just the same where fewer people know the zucchini or are waiting for it, as
 // long as its keeper still is.
-proof fn delivery_carries_over(game: Game, number: Int, easier: Game, twin: Int, aim: Aim) {
+pub proof fn delivery_carries_over(game: Game, number: Int, easier: Game, twin: Int, aim: Aim) {
   require 0 <= number < game.crop.size and 0 <= twin < easier.crop.size
   require easier.street == game.street and easier.crop[twin].heft == game.crop[number].heft
   require game.foresee(number, aim) returns _ and easier.foresee(twin, aim) returns _
