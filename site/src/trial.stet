@@ -24,7 +24,7 @@ spec fn is_fair_play(game: Game, layout: Layout) -> Bool {
 // A street that keeps the limits, with a game that won it. Only a Trial can make one, and a made
 // street isn't saved or played without one.
 pub type Playable { pub readonly design: Design, win: Game }
-  claim @design.fault() is none
+  claim @design.fault() is none and unicode.trim(@design.name) == @design.name
   claim is_fair_play(@win, @design.layout) and @win.standing() == :won
 
 pub fn Playable.street(self) -> Street {
