@@ -27,6 +27,9 @@ hgroup { display: flex; flex: 1; flex-wrap: wrap; gap: 0 1rem; align-items: base
 h1 { margin: 0; color: var(--primary-text); font-size: 1.7rem; font-style: italic; white-space: nowrap }
 hgroup h2 { margin: 0; font-size: 1.15rem; white-space: nowrap }
 
+/* A name that a player chose keeps its spaces, and may have none to wrap at. */
+.made-name, hgroup .made-name { white-space: pre-wrap; overflow-wrap: anywhere }
+
 .homecomings { display: flex; gap: 0.2rem; align-items: center; margin: 0; font-size: 0.85rem }
 .homecomings span { display: flex; color: var(--muted-foreground); opacity: 0.45 }
 .homecomings span:first-of-type { margin-left: 0.3rem }

@@ -1,6 +1,7 @@
 // The page as a whole. README.md says what each of the other files is for.
 import icons { Icon }
 import router
+import ./arrival { LinkNotice }
 import ./controls { Controls }
 import ./game { max_homecomings }
 import ./help { Help }
@@ -17,35 +18,45 @@ import ./town { StreetNumber }
 import ./verdict { Verdict }
 
 // Nothing writes to the browser's storage but saving a win, and the Mute button.
-claim never uses Storage.set except [progress.record, MuteButton]
+claim never uses Storage.set except [progress.record, progress.record_layout, MuteButton]
+claim never uses progress.record except [session.save_win]
 
 type Overlay = streets | help
 
 var overlay: Overlay? = none
 
 view Page(street: Text = "") at "/" {
+  // A parameter would take a link that's cut off after "made=" for no link at all.
+  live made = router.query("made")
+
   // The address says which street is open, so that a link or the Back button can change it.
   task follow_address {
-    restart on street
+    restart on street, @made
 
     if StreetNumber.of(street.to_int() else 0) is some(number) {
-      session.open(number)
+      session.go_to(:numbered(number))
+    } else if @made is some(code) {
+      await arrival.open_link(code)
     } else {
       router.replace("/?street={StreetNumber.of(progress.first_unfinished(1)) else 1}")
     }
   }
 
-  <title>"{session.game.street.name} · Zucchini over the Fence"</title>
-  <main on.keydown={keys.press(event)}>
+  <title>"{if session.has_street { "{session.name} · " } else { "" }}Zucchini over the Fence"</title>
+  <main on.keydown={if session.has_street { keys.press(event) }}>
     <Header/>
-    <div class="board">
-      <Stage key={session.number}/>
-      <PeekBar/>
-      <Plates/>
-      <Verdict/>
-    </div>
-    <News/>
-    <Controls/>
+    if session.has_street {
+      <div class="board">
+        <Stage key={session.number}/>
+        <PeekBar/>
+        <Plates/>
+        <Verdict/>
+      </div>
+      <News/>
+      <Controls/>
+    } else {
+      <LinkNotice on.list={@overlay = :streets}/>
+    }
     if @overlay == :streets { <StreetList on.close={@overlay = none}/> }
     if @overlay == :help { <Help on.close={@overlay = none}/> }
   </main>
@@ -55,9 +66,10 @@ view Header() {
   <header>
     <hgroup>
       <h1>"Zucchini over the Fence"</h1>
-      <h2>"{session.number}. {session.game.street.name}"</h2>
+      if session.number is some(number) { <h2>"{number}. {session.name}"</h2> }
+      if session.made is some(made) { <h2 class="made-name">{made.name}</h2> }
     </hgroup>
-    <Homecomings/>
+    if session.has_street { <Homecomings/> }
     <nav>
       <button on.click={@overlay = :streets}><Icon name={icons.signpost}/>"Streets"</button>
       <MuteButton/>

@@ -1,30 +1,31 @@
 // Hints, and noticing that a street can no longer be won.
 import ./routes { Reach }
 import ./session
-import ./town { StreetNumber }
+import ./street { Street }
 import ./trip { Trip }
 
-data Survey { number: StreetNumber, reach: Reach }
+data Survey { plan: Street, reach: Reach }
 
 // Every throw of yours on one street. It takes a moment, so it's only made once it's needed.
 var survey: Survey? = none
 
-live is_surveyed = @survey?.number == session.number
+live played = session.game.street
+live is_surveyed = @survey?.plan == @played
 
 pub live is_thinking =
   (session.wants_hint or routes.may_be_stuck(session.game)) and not @is_surveyed
 
 task make_survey {
   run while @is_thinking
-  restart on session.number
+  restart on @played
 
   var reach = Reach {}
   for batch in routes.angles.chunks(6).list() {
     _ = await Window.next_frame()
-    for angle in batch { reach.explore(session.game.street, angle) }
+    for angle in batch { reach.explore(@played, angle) }
   }
 
-  @survey = Survey { number: session.number, reach }
+  @survey = Survey { plan: @played, reach }
 }
 
 pub live is_stuck = @is_surveyed and @survey?.reach.is_stuck(session.game) == true

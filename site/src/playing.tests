@@ -1,5 +1,7 @@
 // What the page tests have in common.
-import test_tabs { BrowserTab, css, open_blank_tab }
+import test_tabs { BrowserTab, becomes_true, css, open_blank_tab }
+import ./design { Design }
+import ./link
 
 // The simulated browser has no sound, so a muted page is much quicker to test.
 pub fn open_muted(address: Str) -> BrowserTab {
@@ -20,6 +22,7 @@ pub fn throw(tab: BrowserTab, angle: Int, strength: Int) {
   tab.click("Skip")
 }
 
+pub fn street_name(tab: BrowserTab) -> Text { tab.texts(css("hgroup h2")).join("") }
 pub fn aim_of(tab: BrowserTab) -> Text { "{tab.value("Angle")} {tab.value("Strength")}" }
 pub fn news(tab: BrowserTab) -> Text { tab.texts(css(".news")).join(" ") }
 pub fn basket(tab: BrowserTab) -> List<Text> { tab.texts(css(".basket button")) }
@@ -31,4 +34,19 @@ pub fn place_of(tab: BrowserTab, selector: Str) -> (F64, F64) {
   (inside, _) = (transform.strip_prefix("translate(") else "").cut(')')
   (x, y) = inside.cut(' ')
   (x.to_float() else panic("it has no x"), -((y else "0").to_float() else panic("it has no y")))
+}
+
+// Waits until a made street's link has been checked.
+pub fn await_street(tab: BrowserTab) {
+  expect becomes_true(10s, () => not tab.is_visible("Checking that this street can be won…"))
+}
+
+pub fn open_made(made: Design) -> BrowserTab {
+  tab = open_muted("{link.address(made)}")
+  await_street(tab)
+  tab
+}
+
+pub fn everything_saved(tab: BrowserTab) -> List<(Text, Text?)> {
+  tab.stored_keys(:local).map(key => (key, tab.stored(:local, key)))
 }

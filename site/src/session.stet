@@ -1,21 +1,33 @@
 // The street that's being played, and what you're about to do on it.
 import ./aiming
 import ./attempt { Attempt }
+import ./design { Design }
 import ./flight
 import ./game { Game }
+import ./link { Refusal }
 import ./neighbors { Neighbor }
-import ./progress
+import ./progress { StarCount }
 import ./script { Beat, Cursor, Script }
-import ./street { Heft }
+import ./street { Heft, Street }
 import ./town { StreetNumber }
+import ./trial { Playable }
 
-pub var number: StreetNumber = 1
+// While a link is being checked, or once it's refused, there's no street to play.
+pub type Whereabouts = numbered(StreetNumber) | made(Playable) | checking | refused(Refusal)
+
+pub var whereabouts: Whereabouts = :numbered(1)
 var attempt = Attempt(town.street_at(1))
 
 // These change many times a second, so each has a var of its own.
 pub var cursor = Cursor {}
 pub var aim = aiming.to_begin(town.street_at(1))
 pub var peek_x = aiming.first_peek(town.street_at(1))
+
+pub live number: StreetNumber? = if @whereabouts is :numbered(number) { number } else { none }
+pub live playable: Playable? = if @whereabouts is :made(playable) { playable } else { none }
+pub live made: Design? = @playable?.design
+pub live has_street = @whereabouts is :numbered(_) | :made(_)
+pub live name: Text = @made?.name else @game.street.name
 
 pub live game: Game = @attempt.shown()
 pub live basket = @attempt.basket()
@@ -59,7 +71,16 @@ pub fn choose_next() {
 pub fn throw() {
   if not @attempt.throw(@aim) { return }
   @cursor = Cursor {}
-  if @attempt.game.standing() == :won { progress.record(@number, @stars_earned.size) }
+  if @attempt.game.standing() == :won { save_win(@whereabouts, @stars_earned.size) }
+}
+
+// Only a win on one of the 60 goes among their stars.
+pub fn save_win(won: Whereabouts, stars: StarCount) {
+  match won {
+    :numbered(number) => progress.record(number, stars)
+    :made(playable) => progress.record_layout(playable.design.layout, stars)
+    :checking | :refused(_) => {}
+  }
 }
 
 task play_back {
@@ -85,9 +106,17 @@ pub fn undo() {
 
 pub fn ask_for_hint() { @attempt.ask_for_hint() }
 
-pub fn open(wanted: StreetNumber) {
-  plan = town.street_at(wanted)
-  @number = wanted
+pub fn go_to(take wanted: Whereabouts) {
+  match wanted {
+    :numbered(number) => open(town.street_at(number))
+    :made(playable) => open(playable.street())
+    :checking | :refused(_) => finish_trip()
+  }
+
+  @whereabouts = wanted
+}
+
+fn open(take plan: Street) {
   @aim = aiming.to_begin(plan)
   @peek_x = aiming.first_peek(plan)
   @attempt = Attempt(plan)

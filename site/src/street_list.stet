@@ -8,7 +8,9 @@ import ./town { StreetNumber, street_count }
 import ./handmade
 
 pub view StreetList(on.close) {
-  task show_current_street { Window.scroll_into_view("street-{session.number}") }
+  task show_current_street {
+    if session.number is some(number) { Window.scroll_into_view("street-{number}") }
+  }
 
   <Dialog class="street-list" aria-label="Streets" on.close={on.close()}>
     <header>

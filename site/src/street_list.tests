@@ -1,10 +1,8 @@
 import test_tabs { BoundingBox, BrowserTab, css, open_blank_tab, wait }
 import ./town
-import ./playing { basket, open_muted, set_aim, throw }
+import ./playing { basket, open_muted, set_aim, street_name, throw }
 
 with test_tabs
-
-fn street_name(tab: BrowserTab) -> Text { tab.texts(css("hgroup h2")).join("") }
 
 fn link_to(number: Int) -> Text { "dialog li a[href='/?street={number}']" }
 

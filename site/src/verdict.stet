@@ -44,7 +44,7 @@ view Victory() {
     if session.number == street_count { <p>"That was the last street. See you next summer."</p> }
     <footer>
       <button on.click={session.start_over()}>"Play again"</button>
-      if StreetNumber.of(session.number + 1) is some(next) {
+      if session.number is some(number) and StreetNumber.of(number + 1) is some(next) {
         <button class="primary" autofocus on.click={router.push("/?street={next}")}>
           "Next street"
         </button>

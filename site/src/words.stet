@@ -1,4 +1,5 @@
 // The sentences that the page builds.
+import ./design { Fault, fewest_yards, longest_name, most_yards }
 import ./neighbors { Aim }
 import ./outlook { Outlook }
 import ./street { Heft }
@@ -42,6 +43,18 @@ pub fn prediction(seen: Outlook, heft: Heft) -> Text {
 
       "From here, {thrower.title}'s throw ends in {yard}."
     }
+  }
+}
+
+pub fn limit(broken: Fault) -> Text {
+  match broken {
+    :name_length => "A street needs a name of 1 to {longest_name} characters."
+    :yard_count => "A street has {fewest_yards} to {most_yards} yards."
+    :not_one_yours => "Exactly one yard has to be yours."
+    :repeated(neighbor) => "{neighbor.title} can't have more than one yard."
+    :yours_not_bare => "Your own yard can't have a wish or a thing."
+    :no_wish => "Somebody has to have a wish."
+    :fence_at_end => "Only a fence between two yards can be tall."
   }
 }
 

@@ -1,0 +1,113 @@
+import test_tabs { BrowserTab, becomes_true, css, wait }
+import ./design { Design }
+import ./playing {
+  await_street, basket, everything_saved, news, notes, open_made, open_muted, place_of, set_aim,
+  street_name, throw,
+}
+import ./samples { bouncy_row, fenced_row, giant_row, test_row, twin_row }
+
+with test_tabs
+
+fn refusal_shown(tab: BrowserTab) -> Text { tab.texts(css(".link-notice h2")).join("") }
+
+test "a link opens its street, whose win has no next street and earns nothing on the 60" {
+  tab = open_made(bouncy_row)
+  expect street_name(tab) == "Jo & Zoë's <b>50%</b> #1?"
+  expect tab.texts(css(".plates b")) == ["Walt", "You", "Hank", "Mabel"]
+  expect notes(tab) == ["Wants a small", "2 in the basket", "Wants none", "Wants a giant"]
+  expect tab.count(css(".prop")) == 1 and place_of(tab, ".trampoline").0 == 750.0
+  throw(tab, -30, 44)
+  throw(tab, 30, 59)
+  expect tab.count(css(".verdict .earned")) == 3
+  expect tab.texts(css(".verdict button")) == ["Play again"]
+  expect tab.stored(:local, "progress") is none
+  expect tab.stored(:local, "layout_progress")
+    == `{"best":{"walt-small.you.hank-trampoline-middle.mabel-giant":3}}`
+}
+
+test "a reload or Back opens a made street afresh" {
+  tab = open_made(test_row)
+  throw(tab, -30, 44)
+  tab.reload()
+  await_street(tab)
+  expect basket(tab) == ["small", "medium"]
+
+  tab.click("Hint")
+  throw(tab, -30, 44)
+  tab.click("Streets")
+  tab.click(css("a", showing: "Marrow Mews"))
+  tab.back()
+  await_street(tab)
+  expect street_name(tab) == "Test Row" and basket(tab) == ["small", "medium"]
+  throw(tab, -30, 44)
+  throw(tab, 30, 44)
+  expect tab.count(css(".verdict .earned")) == 3
+}
+
+test "a link that's refused says why, offers the list, and changes nothing that's saved" {
+  whole = "{link.address(bouncy_row)}"
+  (address, heading) = each(
+    (whole[..whole.size - 1].text(), "This link is cut short"),
+    ("/?made=", "This link is cut short"),
+    ("/?made=1.41.walt-small.you.walt.end", "This link breaks the limits"),
+    ("/?made=1.41.walt-small.gus.mabel.end", "This link breaks the limits"),
+    ("/?made=1.41.walt-huge.you.mabel.end", "This link breaks the limits"),
+    ("{link.address(fenced_row)}", "This street can't be won"),
+  )
+
+  tab = open_made(test_row)
+  throw(tab, -30, 44)
+  throw(tab, 30, 44)
+  before = everything_saved(tab)
+  tab.visit(address)
+  await_street(tab)
+  expect refusal_shown(tab) == heading and tab.count(css(".street")) == 0
+
+  // These keys would win street 1, if it were there behind the notice.
+  for key in ["t", "t"] + ["a"].repeat(60) + ["t"] { tab.press(key) }
+  expect everything_saved(tab) == before
+
+  tab.click("Pick a street")
+  expect tab.count(css("dialog [aria-current]")) == 0
+  tab.click(css("a", showing: "Welcome Lane"))
+  expect street_name(tab) == "1. Welcome Lane" and basket(tab) == ["medium", "small"]
+}
+
+test "there's nothing to play while a link is checked, and leaving stops the check" {
+  tab = open_muted("/")
+  tab.set_frame_rate(1)
+  tab.visit("{link.address(fenced_row)}")
+  expect tab.is_visible("Checking that this street can be won…") and not tab.is_visible("Throw")
+  tab.click("Streets")
+  tab.click(css("a", showing: "Marrow Mews"))
+  wait(60s)
+  expect street_name(tab) == "3. Marrow Mews"
+}
+
+test "one twin can open the way for the other, or close it" {
+  tab = open_made(twin_row)
+  throw(tab, 31, 60)
+  throw(tab, 31, 60)
+  expect tab.is_visible("Not a zucchini left!")
+
+  tab.click("Start over")
+  throw(tab, 30, 47)
+  expect news(tab) == "You threw the medium one. June kept it."
+  throw(tab, 30, 47)
+  expect news(tab) == "June threw the medium one on. June got it a second time, and sent it home."
+  expect becomes_true(3s, () => tab.is_visible("No route left"))
+}
+
+test "following the hints wins a street of five giants" {
+  set_time_limit(120s)
+  tab = open_made(giant_row)
+  for _ in 0..5 {
+    set_aim(tab, 0, 25)
+    tab.click("Hint")
+    tab.click("Aim for me")
+    tab.click("Throw")
+    tab.click("Skip")
+  }
+
+  expect tab.texts(css(".verdict .earned")) == ["Emptied the basket", "Nothing came home"]
+}
