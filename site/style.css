@@ -39,6 +39,7 @@ hgroup h2 { margin: 0; font-size: 1.15rem; white-space: nowrap }
 .vegetable-icon { width: 4.2rem; height: 2rem }
 nav { display: flex; gap: 0.25rem }
 
+dialog.confirm { overflow-wrap: anywhere }
 dialog > header { display: flex; gap: 0.9rem; align-items: center }
 dialog h2 { margin: 0; font: italic 700 1.5rem var(--font-heading) }
 

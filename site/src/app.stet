@@ -1,24 +1,34 @@
 // The page as a whole. README.md says what each of the other files is for.
 import icons { Icon }
 import router
+import widgets/dialog
+import widgets/toasts
 import ./arrival { LinkNotice }
 import ./controls { Controls }
 import ./game { max_homecomings }
 import ./help { Help }
 import ./keys
+import ./my_streets
 import ./news { News }
 import ./peek { PeekBar }
 import ./plates { Plates }
 import ./progress
 import ./session
+import ./sharing { Sharing }
 import ./sound { MuteButton }
 import ./stage { Stage }
 import ./street_list { StreetList }
 import ./town { StreetNumber }
 import ./verdict { Verdict }
 
-// Nothing writes to the browser's storage but saving a win, and the Mute button.
-claim never uses Storage.set except [progress.record, progress.record_layout, MuteButton]
+// Nothing writes to the browser's storage but saving a win, My streets and the Mute button.
+claim never uses Storage.set except [
+  progress.record,
+  progress.record_layout,
+  my_streets.write,
+  MuteButton,
+]
+
 claim never uses progress.record except [session.save_win]
 
 type Overlay = streets | help
@@ -42,8 +52,10 @@ view Page(street: Text = "") at "/" {
     }
   }
 
-  <title>"{if session.has_street { "{session.name} · " } else { "" }}Zucchini over the Fence"</title>
-  <main on.keydown={if session.has_street { keys.press(event) }}>
+  <title>
+    "{if session.has_street { "{session.name} · " } else { "" }}Zucchini over the Fence"
+  </title>
+  <main on.keydown={if session.has_street and @overlay is none { keys.press(event) }}>
     <Header/>
     if session.has_street {
       <div class="board">
@@ -59,6 +71,8 @@ view Page(street: Text = "") at "/" {
     }
     if @overlay == :streets { <StreetList on.close={@overlay = none}/> }
     if @overlay == :help { <Help on.close={@overlay = none}/> }
+    <dialog.ConfirmDialog/>
+    <toasts.ToastList/>
   </main>
 }
 
@@ -70,6 +84,7 @@ view Header() {
       if session.made is some(made) { <h2 class="made-name">{made.name}</h2> }
     </hgroup>
     if session.has_street { <Homecomings/> }
+    if session.playable is some(playable) { <Sharing playable={playable}/> }
     <nav>
       <button on.click={@overlay = :streets}><Icon name={icons.signpost}/>"Streets"</button>
       <MuteButton/>

@@ -1,5 +1,4 @@
 import test_tabs { BrowserTab, becomes_true, css, wait }
-import ./design { Design }
 import ./playing {
   await_street, basket, everything_saved, news, notes, open_made, open_muted, place_of, set_aim,
   street_name, throw,

@@ -50,3 +50,21 @@ pub fn open_made(made: Design) -> BrowserTab {
 pub fn everything_saved(tab: BrowserTab) -> List<(Text, Text?)> {
   tab.stored_keys(:local).map(key => (key, tab.stored(:local, key)))
 }
+
+// Each of My streets, as in "Test Row, 3 of 3 stars". The list has to be open.
+pub fn listed(tab: BrowserTab) -> List<Text> {
+  names = tab.texts(css(".mine li b"))
+  List.filled_by(names.size, i => {
+    "{names[i]}, {tab.name_of(css(".mine li:nth-of-type({i + 1}) .stars"))}"
+  })
+}
+
+// Saves a street as another tab would.
+pub fn store_street(tab: BrowserTab, made: Design, rank: Int) {
+  tab.store(:local, "my_street/{link.write(made)}", "{rank}")
+}
+
+pub fn delete_street(tab: BrowserTab, name: Str) {
+  tab.click("Delete {name}")
+  tab.click(css("dialog.confirm button", text: "Delete"))
+}

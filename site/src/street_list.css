@@ -40,12 +40,18 @@ li a {
 li a:hover { background: var(--muted) }
 li a[aria-current] { border-color: var(--primary) }
 
+.mine { outline: none }
+.mine ol:empty { display: none }
+.mine li { display: grid; grid-template: 1fr auto / minmax(0, 1fr) }
+.mine li a { grid-template-rows: 1fr }
+.actions { display: flex; justify-content: end }
+
 .faces, .stars, .stars span { display: flex }
 .faces :global(svg) { width: 1.6rem; height: 1.6rem }
 .stars { color: var(--muted-foreground) }
 .earned :global(svg) { fill: #ffcb3d; stroke: #a86f00 }
 h3 { margin: 1.25rem 0 0; font: italic 700 1.2rem var(--font-heading) }
-.outskirts { margin: 0.25rem 0 0; font-size: 0.9rem }
+.about { margin: 0.25rem 0 0; font-size: 0.9rem }
 
 @media (max-width: 640px) {
   ol { grid-template-columns: 1fr 1fr }

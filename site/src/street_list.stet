@@ -2,15 +2,17 @@
 import icons { Icon }
 import widgets/dialog { Dialog }
 import ./art/people { Portrait }
+import ./design { Design }
+import ./link
+import ./my_streets
 import ./progress
 import ./session
+import ./street { Owner }
 import ./town { StreetNumber, street_count }
 import ./handmade
 
 pub view StreetList(on.close) {
-  task show_current_street {
-    if session.number is some(number) { Window.scroll_into_view("street-{number}") }
-  }
+  task show_current_street { Window.scroll_into_view("current-street") }
 
   <Dialog class="street-list" aria-label="Streets" on.close={on.close()}>
     <header>
@@ -20,9 +22,57 @@ pub view StreetList(on.close) {
         <Icon name={icons.x}/>
       </button>
     </header>
+    <MyStreets on.leave={on.close()}/>
+    <h3>"In town"</h3>
     <Streets first={1} last={handmade.streets.size} on.leave={on.close()}/>
     <Outskirts on.leave={on.close()}/>
   </Dialog>
+}
+
+view MyStreets(on.leave) {
+  <section class="mine" aria-label="My streets" tabindex="-1">
+    <h3>"My streets"</h3>
+    if my_streets.entries.is_empty() {
+      <p class="about">"There are none yet. Make one, or keep one from a friend's link."</p>
+    }
+    <ol>
+      for entry in my_streets.entries key link.write(entry.design) {
+        made = entry.design
+        is_current = session.made == made
+        <li id={if is_current { "current-street" }}>
+          <a
+            href={link.address(made)}
+            aria-current={if is_current { "page" }}
+            on.click={on.leave()}
+          >
+            <b class="made-name">{made.name}</b>
+            <Faces owners={made.layout.map(yard => yard.owner)}/>
+            <Stars count={progress.stars_on_layout(made.layout)}/>
+          </a>
+          <div class="actions">
+            <button
+              class="ghost small"
+              aria-label="Delete {made.name}"
+              on.click={await ask_to_delete(made)}
+            >
+              "Delete"
+            </button>
+          </div>
+        </li>
+      }
+    </ol>
+  </section>
+}
+
+fn ask_to_delete(take made: Design) {
+  is_sure = await dialog.confirm(
+    "Delete “{made.name}”?",
+    detail: "Its link will go on working, and its stars are kept.",
+    accept: "Delete",
+    is_destructive: true,
+  )
+
+  if is_sure { my_streets.delete(made) }
 }
 
 view Outskirts(on.leave) {
@@ -30,7 +80,7 @@ view Outskirts(on.leave) {
   next = min(progress.first_unfinished(first), street_count)
 
   <h3>"Out of town"</h3>
-  <p class="outskirts">
+  <p class="about">
     "Streets {first} to {street_count} are out of town, and harder. "
     <a href="/?street={next}" on.click={on.leave()}>"Go to number {next}"</a>
   </p>
@@ -41,22 +91,25 @@ view Streets(first: StreetNumber, last: StreetNumber, on.leave) {
   <ol start={first}>
     for number in first..=last {
       listing = town.listing_at(number)
-      <li>
+      <li id={if number == session.number { "current-street" }}>
         <a
-          id="street-{number}"
           href="/?street={number}"
           aria-current={if number == session.number { "page" }}
           on.click={on.leave()}
         >
           <b>"{number}. {listing.name}"</b>
-          <span class="faces">
-            for yard, owner in listing.owners key yard { <Portrait person={owner}/> }
-          </span>
+          <Faces owners={listing.owners}/>
           <Stars count={progress.stars_on(number)}/>
         </a>
       </li>
     }
   </ol>
+}
+
+view Faces(owners: [Owner]) {
+  <span class="faces">
+    for yard, owner in owners key yard { <Portrait person={owner}/> }
+  </span>
 }
 
 view Stars(count: Int) {

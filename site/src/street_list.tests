@@ -98,8 +98,8 @@ test "the streets are in order with their faces, and those out of town have thei
     expect tab.count(css("{link_to(number)} .portrait")) == listing.owners.size
   }
 
-  expect tab.texts(css("dialog h3")) == ["Out of town"]
-  expect tab.texts(css("dialog h3 ~ ol b")) == titles[12..].list()
+  expect tab.texts(css("dialog h3")) == ["My streets", "In town", "Out of town"]
+  expect tab.texts(css("dialog h3 ~ h3 ~ ol b")) == titles[12..].list()
 }
 
 fn is_inside(inner: BoundingBox, outer: BoundingBox) -> Bool {

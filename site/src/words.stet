@@ -1,7 +1,9 @@
 // The sentences that the page builds.
 import ./design { Fault, fewest_yards, longest_name, most_yards }
+import ./my_streets { Failure }
 import ./neighbors { Aim }
 import ./outlook { Outlook }
+import ./shelf
 import ./street { Heft }
 import ./trip { Trip }
 
@@ -55,6 +57,13 @@ pub fn limit(broken: Fault) -> Text {
     :yours_not_bare => "Your own yard can't have a wish or a thing."
     :no_wish => "Somebody has to have a wish."
     :fence_at_end => "Only a fence between two yards can be tall."
+  }
+}
+
+pub fn not_saved(failure: Failure) -> Text {
+  match failure {
+    :no_room => "My streets has room for {shelf.room}, and it's full. Delete one first."
+    :browser_refused => "This browser wouldn't save it. Its storage may be full, or turned off."
   }
 }
 
