@@ -14,7 +14,7 @@ import ./peek { PeekBar }
 import ./plates { Plates }
 import ./progress
 import ./session
-import ./sharing { Sharing }
+import ./sharing { BrowserCopier, Copier, Sharing }
 import ./sound { MuteButton }
 import ./stage { Stage }
 import ./street_list { StreetList }
@@ -30,6 +30,8 @@ claim never uses Storage.set except [
 ]
 
 claim never uses progress.record except [session.save_win]
+
+with Copier = BrowserCopier {}
 
 type Overlay = streets | help
 
