@@ -1,4 +1,5 @@
 // The parts of the picture that move: the people, the zucchini and their trails.
+import ./aiming
 import ./art/arcs { Trail }
 import ./art/people { Figure }
 import ./art/scenery { sky_height, soil_depth }
@@ -6,11 +7,11 @@ import ./art/trinkets { Balloon, Basket, Heart, WatchfulEye, WishBubble }
 import ./art/vegetable { Vegetable }
 import ./cast { Actor }
 import ./flight
-import ./game { Zucchini }
+import ./game { Game, Zucchini }
 import ./neighbors { Neighbor }
 import ./script
 import ./session
-import ./street
+import ./street { Street }
 import ./vector { Vector }
 
 live actors = List.filled_by(session.game.street.owners.size, yard => {
@@ -24,15 +25,38 @@ pub view People() {
   <g transform="translate({game.street.home().x - 62})">
     <Basket hefts={waiting.map(number => game.crop[number].heft)}/>
   </g>
-  for yard, actor in @actors key yard { <Person actor={actor}/> }
+  for yard, actor in @actors key yard {
+    <Person actor={actor}>
+      if actor.person is :neighbor(neighbor) { <Belongings neighbor={neighbor}/> }
+    </Person>
+  }
 }
 
-view Person(actor: Actor) {
+// The people as they are before a game begins, on a street that may have no yard of yours yet.
+pub view Residents(plan: Street) {
+  game = Game(plan)
+  has_home = plan.owners.has(:you)
+
+  if has_home {
+    <g transform="translate({plan.home().x - 62})"><Basket hefts={plan.crop}/></g>
+  }
+  for yard, owner in plan.owners key yard {
+    <Person
+      actor={cast.actor(game, yard, [], if has_home { aiming.to_begin(plan).angle } else { 0 })}
+    >
+      if owner is :neighbor(neighbor) and plan.wish_of(neighbor) is some(heft) {
+        <WishBubble heft={heft}/>
+      }
+    </Person>
+  }
+}
+
+view Person(actor: Actor, children: view()) {
   <g class="person" style.translate="{actor.x}px {-actor.height}px">
     <g transform="scale({actor.facing} 1)">
       <Figure person={actor.person} pose={actor.pose} mood={actor.mood}/>
     </g>
-    if actor.person is :neighbor(neighbor) { <Belongings neighbor={neighbor}/> }
+    children()
   </g>
 }
 

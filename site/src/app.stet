@@ -5,6 +5,8 @@ import widgets/dialog
 import widgets/toasts
 import ./arrival { LinkNotice }
 import ./controls { Controls }
+import ./design { Design }
+import ./editor { Editor }
 import ./game { max_homecomings }
 import ./help { Help }
 import ./keys
@@ -33,7 +35,7 @@ claim never uses progress.record except [session.save_win]
 
 with Copier = BrowserCopier {}
 
-type Overlay = streets | help
+type Overlay = streets | help | editor(Design)
 
 var overlay: Overlay? = none
 
@@ -71,11 +73,20 @@ view Page(street: Text = "") at "/" {
     } else {
       <LinkNotice on.list={@overlay = :streets}/>
     }
-    if @overlay == :streets { <StreetList on.close={@overlay = none}/> }
+    if @overlay == :streets {
+      <StreetList on.close={@overlay = none} on.make={make_a_street()}/>
+    }
+    if @overlay is some(:editor(start)) {
+      <Editor start={start} on.cancel={@overlay = :streets} on.save={@overlay = none}/>
+    }
     if @overlay == :help { <Help on.close={@overlay = none}/> }
     <dialog.ConfirmDialog/>
     <toasts.ToastList/>
   </main>
+}
+
+fn make_a_street() {
+  @overlay = :editor(Design { name: session.name, layout: design.layout_of(session.game.street) })
 }
 
 view Header() {

@@ -1,11 +1,22 @@
-// Opening a made street from its address. Anyone can write one, so it's checked every time.
+// Opening a made street from its address. Anyone can write one, so it has to be checked.
+import router
 import ./link { Refusal }
 import ./session
-import ./trial { Trial }
+import ./trial { Playable, Trial }
 import ./words
+
+// The editor has checked this one already.
+var just_made: Playable? = none
+
+pub fn play(playable: Playable) {
+  if session.made == playable.design { return session.start_over() }
+  @just_made = playable
+  router.push(link.address(playable.design))
+}
 
 pub fn open_link(take code: Text) {
   made = link.read(code) catch refusal { return session.go_to(:refused(refusal)) }
+  if @just_made is some(known) and known.design == made { return session.go_to(:made(known)) }
   var trial = Trial(made.layout)
 
   // One step wins most streets, and those open with no wait.

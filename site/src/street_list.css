@@ -54,6 +54,9 @@ h3 { margin: 1.25rem 0 0; font: italic 700 1.2rem var(--font-heading) }
 .about { margin: 0.25rem 0 0; font-size: 0.9rem }
 
 @media (max-width: 640px) {
+  .street-list { scroll-padding-top: 8.5rem }
+  .street-list header { flex-wrap: wrap; justify-content: space-between; row-gap: 0.25rem; padding-top: 0.75rem }
+  .make { flex-basis: 100%; order: 1 }
   ol { grid-template-columns: 1fr 1fr }
   .faces :global(svg) { width: 1.15rem; height: 1.15rem }
 }

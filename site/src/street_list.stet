@@ -11,14 +11,17 @@ import ./street { Owner }
 import ./town { StreetNumber, street_count }
 import ./handmade
 
-pub view StreetList(on.close) {
+pub view StreetList(on.close, on.make) {
   task show_current_street { Window.scroll_into_view("current-street") }
 
   <Dialog class="street-list" aria-label="Streets" on.close={on.close()}>
     <header>
       <h2>"Pick a street"</h2>
       <span class="muted">"{progress.total_stars.with_noun("star", "stars")} so far"</span>
-      <button class="ghost icon end" aria-label="Close" on.click={on.close()}>
+      <button class="make end" on.click={on.make()}>
+        <Icon name={icons.pencil_ruler}/>"Make a street"
+      </button>
+      <button class="ghost icon" aria-label="Close" on.click={on.close()}>
         <Icon name={icons.x}/>
       </button>
     </header>

@@ -4,7 +4,7 @@ import ./my_streets { Failure }
 import ./neighbors { Aim }
 import ./outlook { Outlook }
 import ./shelf
-import ./street { Heft }
+import ./street { Heft, Owner, Wish }
 import ./trip { Trip }
 
 pub fn angle(degrees: Int) -> Text {
@@ -37,13 +37,8 @@ pub fn prediction(seen: Outlook, heft: Heft) -> Text {
     :kept(neighbor) => "{neighbor.title} would keep this {heft.name} one."
     :returned(neighbor) => "{neighbor.title} has seen this one, and would send it home."
     :thrown(thrower, _, finder) => {
-      yard = match finder {
-        :you => "your yard"
-        :neighbor(neighbor) if neighbor == thrower => "this same yard"
-        :neighbor(neighbor) => "{neighbor.title}'s yard"
-      }
-
-      "From here, {thrower.title}'s throw ends in {yard}."
+      end = if finder == :neighbor(thrower) { "this same yard" } else { yard(finder) }
+      "From here, {thrower.title}'s throw ends in {end}."
     }
   }
 }
@@ -58,6 +53,15 @@ pub fn limit(broken: Fault) -> Text {
     :no_wish => "Somebody has to have a wish."
     :fence_at_end => "Only a fence between two yards can be tall."
   }
+}
+
+pub fn yard(owner: Owner) -> Text {
+  if owner is :neighbor(neighbor) { "{neighbor.title}'s yard" } else { "your yard" }
+}
+
+pub fn out_of_reach(wishes: [Wish]) -> Text {
+  named = wishes.map(wish => "{wish.neighbor.title}'s wish for a {wish.heft.name}")
+  "{list(named)} can't be filled by any order of throws."
 }
 
 pub fn not_saved(failure: Failure) -> Text {

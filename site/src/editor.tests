@@ -1,0 +1,183 @@
+import test_tabs { css, wait }
+import ./editing {
+  can_be_won, findings, make_a_street, save_and_play, set_yard, working, yards_shown,
+}
+import ./playing {
+  aim_of, await_street, basket, everything_saved, listed, news, open_made, open_muted, place_of,
+  store_street, street_name, throw,
+}
+import ./samples { bouncy_row, test_row }
+
+with test_tabs
+
+const mabel_misses = "Mabel's wish for a medium can't be filled by any order of throws."
+
+test "a copy of street 1 is named, saved and won, and its stars are its own" {
+  tab = open_muted("/")
+  make_a_street(tab)
+  expect yards_shown(tab) == ["walt small", "you", "gus none", "mabel medium"]
+  expect tab.value("Name") == "Welcome Lane"
+  tab.type("Name", "Test Row")
+  save_and_play(tab)
+  expect street_name(tab) == "Test Row" and basket(tab) == ["small", "medium"]
+  throw(tab, -30, 44)
+  throw(tab, 30, 44)
+  expect tab.count(css(".verdict .earned")) == 3 and not tab.is_visible("Next street")
+
+  tab.reload()
+  await_street(tab)
+  tab.click("Streets")
+  expect listed(tab) == ["Test Row, 3 of 3 stars"] and tab.is_visible("0 stars so far")
+  expect tab.name_of(css("a[href='/?street=1'] .stars")) == "0 of 3 stars"
+}
+
+test "the game's keys do nothing in the editor, and Cancel leaves everything as it was" {
+  tab = open_muted("/")
+  throw(tab, 30, 44)
+  before = everything_saved(tab)
+  make_a_street(tab)
+
+  // The button that has the focus goes with its yard.
+  for target in ["Name", "Add a yard", "Remove yard 4"] {
+    if target == "Remove yard 4" { tab.click(target) } else { tab.focus(target) }
+    for key in ["a", "w", "u", "r", "h", "t"] { tab.press(key) }
+  }
+
+  if each(true, false) { tab.click("Cancel") } else { tab.press("escape") }
+  tab.click("Close")
+  expect news(tab) == "Gus threw the medium one on. Mabel kept it." and aim_of(tab) == "30 44"
+  expect street_name(tab) == "1. Welcome Lane" and everything_saved(tab) == before
+  throw(tab, -30, 44)
+  expect tab.count(css(".verdict .earned")) == 3
+}
+
+test "the picture follows each change" {
+  tab = open_made(bouncy_row)
+  make_a_street(tab)
+  expect place_of(tab, ".preview .trampoline").0 == 750.0
+  tab.type("Thing in yard 3", "Tree")
+  tab.type("Place of the thing in yard 3", "On the left")
+  expect place_of(tab, ".preview .tree").0 == 680.0 and tab.count(css(".preview .prop")) == 1
+  tab.click("Tall fence on the right of yard 1")
+  expect place_of(tab, ".preview .tall_fence").0 == 300.0
+  tab.type("Wish in yard 3", "Wants a medium")
+  expect tab.texts(css(".preview .wish text")) == ["small?", "medium?", "giant?"]
+
+  tab.click("Remove yard 1")
+  expect tab.count(css(".preview .figure")) == 3 and place_of(tab, ".preview .tree").0 == 480.0
+  expect tab.count(css(".preview .zucchini")) == 2 and tab.is_disabled("Remove yard 1")
+}
+
+test "Save and play is off while a limit is broken, and the editor says which" {
+  tab = open_muted("/")
+  make_a_street(tab)
+  for (field, wrong, right, reason) in [
+    ("Owner of yard 3", "Walt", "Gus", "Walt can't have more than one yard."),
+    ("Owner of yard 1", "You", "Walt", "Exactly one yard has to be yours."),
+    ("Owner of yard 2", "June", "You", "Exactly one yard has to be yours."),
+    ("Name", "   ", "x".repeat(30), "A street needs a name of 1 to 30 characters."),
+    ("Name", "x".repeat(31), " x ", "A street needs a name of 1 to 30 characters."),
+  ] {
+    tab.type(field, wrong)
+    expect findings(tab).has(reason) and tab.is_disabled("Save and play")
+    tab.type(field, right)
+    expect findings(tab) == [can_be_won] and tab.is_enabled("Save and play")
+  }
+
+  expect yards_shown(tab) == ["walt small", "you", "gus none", "mabel medium"]
+  for number in [1, 4] { tab.type("Wish in yard {number}", "Wants none") }
+  expect findings(tab) == ["Somebody has to have a wish."] and tab.is_disabled("Save and play")
+}
+
+test "you can go on editing while it works, and an old answer never stands for a new street" {
+  tab = open_muted("/")
+  tab.set_frame_rate(10)
+  make_a_street(tab)
+  expect findings(tab) == [can_be_won]
+  tab.click("Tall fence on the right of yard 3")
+  always(
+    () => tab.is_disabled("Save and play") and not tab.is_visible(can_be_won),
+    () => {
+      wait(1s)
+      expect tab.is_visible(working)
+      tab.type("Name", "Walled Way")
+      tab.type("Wish in yard 4", "Wants a giant")
+      expect findings(tab) == ["Mabel's wish for a giant can't be filled by any order of throws."]
+    },
+  )
+}
+
+test "a wish that has to wait its turn can be filled, and only those that can't are named" {
+  tab = open_muted("/?street=2")
+  make_a_street(tab)
+  tab.click("Remove yard 4")
+  tab.type("Wish in yard 3", "Wants a medium")
+  expect yards_shown(tab) == ["you", "june medium", "mabel medium"]
+  expect findings(tab) == [can_be_won]
+  set_yard(tab, 2, "Walt")
+  expect findings(tab) == [mabel_misses]
+
+  tab.click("Add a yard")
+  set_yard(tab, 4, "Otto", wish: "Wants a giant")
+  tab.click("Add a yard")
+  set_yard(tab, 5, "Noor", wish: "Wants a giant")
+  expect findings(tab) == [
+    "Otto's wish for a giant and Noor's wish for a giant can't be filled by any order of throws.",
+  ]
+}
+
+test "a street that's there already isn't listed twice, and a 41st is refused" {
+  tab = open_made(test_row)
+  store_street(tab, test_row, 1)
+  for rank in 2..=40 {
+    store_street(tab, Design { ..test_row, name: "Row {rank}" }, rank)
+  }
+
+  before = everything_saved(tab)
+  make_a_street(tab)
+  tab.type("Name", "One More")
+  expect findings(tab)
+    == [can_be_won, "My streets has room for 40, and it's full. Delete one first."]
+  expect tab.is_disabled("Save and play")
+  tab.type("Name", " Test Row ")
+  save_and_play(tab)
+  expect everything_saved(tab) == before
+}
+
+test "saving the street that you're on starts it over, and a hint still costs its star" {
+  tab = open_made(test_row)
+  tab.click("Hint")
+  throw(tab, -30, 44)
+  make_a_street(tab)
+  save_and_play(tab)
+  throw(tab, -30, 44)
+  throw(tab, 30, 44)
+  expect tab.texts(css(".verdict .earned")) == ["Emptied the basket", "Nothing came home"]
+}
+
+test "if the browser won't save it, the editor says so and keeps your work" {
+  tab = open_muted("/")
+  make_a_street(tab)
+  tab.set_storage_full(true)
+  expect findings(tab) == [can_be_won]
+  tab.click("Save and play")
+  expect findings(tab)[1]
+    == "This browser wouldn't save it. Its storage may be full, or turned off."
+  tab.set_storage_full(false)
+  tab.click("Save and play")
+  expect street_name(tab) == "Welcome Lane"
+}
+
+test "a yard can be moved by the keys, and takes its wish along" {
+  set_time_limit(120s)
+  tab = open_muted("/")
+  make_a_street(tab)
+  tab.press_in(css(".yards li:first-child > button"), "space")
+  tab.press("right")
+  tab.press("escape")
+  expect yards_shown(tab) == ["walt small", "you", "gus none", "mabel medium"]
+  tab.press_in(css(".yards li:first-child > button"), "space")
+  tab.press("right")
+  tab.press("space")
+  expect yards_shown(tab) == ["you", "walt small", "gus none", "mabel medium"]
+}
