@@ -35,7 +35,7 @@ claim never uses progress.record except [session.save_win]
 
 with Copier = BrowserCopier {}
 
-type Overlay = streets | help | editor(Design)
+type Overlay = streets | help | editor(start: Design, is_listed: Bool)
 
 var overlay: Overlay? = none
 
@@ -74,10 +74,10 @@ view Page(street: Text = "") at "/" {
       <LinkNotice on.list={@overlay = :streets}/>
     }
     if @overlay == :streets {
-      <StreetList on.close={@overlay = none} on.make={make_a_street()}/>
+      <StreetList on.close={@overlay = none} on.make={make_a_street()} on.edit={@overlay = :editor(value, true)}/>
     }
-    if @overlay is some(:editor(start)) {
-      <Editor start={start} on.cancel={@overlay = :streets} on.save={@overlay = none}/>
+    if @overlay is some(:editor(start, is_listed)) {
+      <Editor start={start} edited={if is_listed { start } else { none }} on.cancel={@overlay = :streets} on.save={@overlay = none}/>
     }
     if @overlay == :help { <Help on.close={@overlay = none}/> }
     <dialog.ConfirmDialog/>
@@ -86,7 +86,8 @@ view Page(street: Text = "") at "/" {
 }
 
 fn make_a_street() {
-  @overlay = :editor(Design { name: session.name, layout: design.layout_of(session.game.street) })
+  copied = Design { name: session.name, layout: design.layout_of(session.game.street) }
+  @overlay = :editor(copied, false)
 }
 
 view Header() {

@@ -9,6 +9,11 @@ pub fn make_a_street(tab: BrowserTab) {
   tab.click("Make a street")
 }
 
+pub fn edit_street(tab: BrowserTab, name: Str) {
+  tab.click("Streets")
+  tab.click("Edit {name}")
+}
+
 pub fn set_yard(tab: BrowserTab, number: Int, owner: Str, wish: Str? = none) {
   tab.type("Owner of yard {number}", owner)
   if wish is some(size) { tab.type("Wish in yard {number}", size) }

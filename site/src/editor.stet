@@ -17,7 +17,8 @@ import ./yard_fields { YardList }
 // The picture leaves out the empty sky above the treetops.
 const picture_height = 260
 
-pub view Editor(start: Design, on.cancel, on.save) {
+// `edited` is the one in My streets that saving replaces.
+pub view Editor(start: Design, edited: Design?, on.cancel, on.save) {
   var name = start.name
   var yards = Draft(start.layout)
   var last_trial: Trial? = none
@@ -29,7 +30,7 @@ pub view Editor(start: Design, on.cancel, on.save) {
   // The last trial says nothing once the layout has changed.
   live finished: Trial? = if @last_trial?.layout == @layout { @last_trial } else { none }
   live playable = @finished?.playable(@name)
-  live has_room = shelf.rank_for(my_streets.entries, @made, none) is not none
+  live has_room = shelf.rank_for(my_streets.entries, @made, edited) is not none
 
   task try_to_win {
     run while design.fault_of(@layout) is none
@@ -46,7 +47,7 @@ pub view Editor(start: Design, on.cancel, on.save) {
 
   fn save() {
     ready = @playable else return
-    my_streets.save(ready) catch failure {
+    my_streets.save(ready, edited: edited) catch failure {
       if failure == :browser_refused { @refused = @made }
       return
     }
@@ -55,9 +56,11 @@ pub view Editor(start: Design, on.cancel, on.save) {
     on.save()
   }
 
-  <AlertDialog class="editor" role="dialog" aria-label="Make a street" on.close={on.cancel()}>
+  title = if edited is none { "Make a street" } else { "Edit a street" }
+
+  <AlertDialog class="editor" role="dialog" aria-label={title} on.close={on.cancel()}>
     <header>
-      <h2>"Make a street"</h2>
+      <h2>{title}</h2>
       <label class="name">"Name" <input autocomplete="off" value={edit @name}/></label>
       <button aria-disabled={not @yards.can_add()} on.click={@yards.add()}>
         <Icon name={icons.plus}/>"Add a yard"

@@ -1,12 +1,13 @@
-import test_tabs { css, wait }
+import test_tabs { becomes_true, css, open_tab, wait }
 import ./editing {
-  can_be_won, findings, make_a_street, save_and_play, set_yard, working, yards_shown,
+  can_be_won, edit_street, findings, make_a_street, save_and_play, set_yard, working, yards_shown,
 }
+import ./link
 import ./playing {
-  aim_of, await_street, basket, everything_saved, listed, news, open_made, open_muted, place_of,
-  store_street, street_name, throw,
+  aim_of, await_street, basket, delete_street, everything_saved, listed, look_at_list, news,
+  open_made, open_muted, place_of, store_street, street_name, throw,
 }
-import ./samples { bouncy_row, test_row }
+import ./samples { bouncy_row, test_row, twin_row }
 
 with test_tabs
 
@@ -180,4 +181,99 @@ test "a yard can be moved by the keys, and takes its wish along" {
   tab.press("right")
   tab.press("space")
   expect yards_shown(tab) == ["you", "walt small", "gus none", "mabel medium"]
+}
+
+test "a street is edited, renamed, deleted and made again, and its stars follow its layout" {
+  set_time_limit(120s)
+  tab = open_muted("/")
+  make_a_street(tab)
+  tab.type("Name", "Test Row")
+  save_and_play(tab)
+  throw(tab, -30, 44)
+  throw(tab, 30, 44)
+  tab.reload()
+
+  edit_street(tab, "Test Row")
+  tab.click("Tall fence on the right of yard 3")
+  expect findings(tab) == [mabel_misses] and tab.is_disabled("Save and play")
+  tab.click("Tall fence on the right of yard 3")
+  expect findings(tab) == [can_be_won] and tab.is_enabled("Save and play")
+  tab.click("Cancel")
+  tab.click(css("a", showing: "Test Row"))
+  tab.click("Hint")
+  expect becomes_true(5s, () => tab.count(css(".golden-grass")) == 1)
+
+  // The hints have to forget the street as it was.
+  edit_street(tab, "Test Row")
+  set_yard(tab, 3, "Hank")
+  tab.type("Wish in yard 4", "Wants a giant")
+  expect findings(tab) == ["Mabel's wish for a giant can't be filled by any order of throws."]
+  tab.type("Thing in yard 3", "Trampoline")
+  save_and_play(tab)
+  expect look_at_list(tab) == ["Test Row, 0 of 3 stars"]
+  throw(tab, -30, 44)
+  for button in ["Hint", "Aim for me", "Throw", "Skip"] { tab.click(button) }
+  expect news(tab).ends_with("Mabel kept it.") and tab.count(css(".verdict .earned")) == 2
+  tab.click("Play again")
+  tab.click("Zucchini 2, giant")
+  throw(tab, 30, 59)
+  expect news(tab) == "You threw the giant one. Mabel kept it."
+
+  edit_street(tab, "Test Row")
+  tab.type("Name", bouncy_row.name)
+  save_and_play(tab)
+  expect look_at_list(tab) == ["{bouncy_row.name}, 2 of 3 stars"]
+  expect tab.address() == "{link.address(bouncy_row)}"
+
+  tab.click("Streets")
+  delete_street(tab, bouncy_row.name)
+  tab.click(css("a", showing: "Welcome Lane"))
+  make_a_street(tab)
+  save_and_play(tab)
+  expect look_at_list(tab) == ["Welcome Lane, 3 of 3 stars"]
+  expect tab.stored(:local, "progress") is none
+}
+
+test "an edit keeps its place, even in a full list, and one that makes two the same leaves one" {
+  tab = open_muted("/")
+  for rank in 1..=40 {
+    store_street(tab, Design { ..test_row, name: "Row {rank}" }, rank)
+  }
+
+  edit_street(tab, "Row 39")
+  tab.type("Name", "Renamed")
+  save_and_play(tab)
+  edit_street(tab, "Row 38")
+  save_and_play(tab)
+  edit_street(tab, "Row 37")
+  tab.type("Name", "Row 40")
+  save_and_play(tab)
+  tab.click("Streets")
+  names = tab.texts(css(".mine b"))
+  expect names.size == 39 and names[..4] == ["Renamed", "Row 38", "Row 40", "Row 36"]
+}
+
+test "two tabs that edit one street each keep their own, and one that's saved meanwhile stays" {
+  (one, other) = (open_muted("/"), open_tab("/"))
+  store_street(one, test_row, 1)
+  for (tab, name) in [(one, "One"), (other, "Other")] {
+    edit_street(tab, "Test Row")
+    tab.type("Name", name)
+  }
+
+  store_street(one, twin_row, 2)
+  for tab in [one, other] { save_and_play(tab) }
+  one.click("Streets")
+  expect one.texts(css(".mine b")) == ["Other", "Twin Row", "One"]
+}
+
+test "an edit that the browser won't save leaves the old street" {
+  tab = open_muted("/")
+  store_street(tab, test_row, 1)
+  edit_street(tab, "Test Row")
+  tab.type("Name", "Renamed")
+  tab.set_storage_full(true)
+  tab.click("Save and play")
+  tab.click("Cancel")
+  expect listed(tab) == ["Test Row, 0 of 3 stars"]
 }

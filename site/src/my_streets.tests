@@ -1,18 +1,11 @@
-import test_tabs { BrowserTab, css, open_tab }
+import test_tabs { css, open_tab }
 import ./playing {
-  await_street, basket, delete_street, everything_saved, listed, open_made, open_muted,
-  store_street, street_name, throw,
+  await_street, basket, delete_street, everything_saved, listed, look_at_list, open_made,
+  open_muted, store_street, street_name, throw,
 }
 import ./samples { bouncy_row, fenced_row, test_row, twin_row }
 
 with test_tabs
-
-fn look_at_list(tab: BrowserTab) -> List<Text> {
-  tab.click("Streets")
-  found = listed(tab)
-  tab.click("Close")
-  found
-}
 
 test "a link's street is listed only once it's kept, with the stars that it has earned" {
   tab = open_made(bouncy_row)
@@ -101,7 +94,7 @@ test "tabs that are open at the same time keep each other's streets and stars" {
   expect one.is_visible("Keep this street") and look_at_list(other) == ["Twin Row, 3 of 3 stars"]
 }
 
-test "a damaged street isn't listed, and one that was put there by hand still has to be won" {
+test "a damaged street isn't listed, look_at_list, and one that was put there by hand still has to be won" {
   tab = open_muted("/")
   tab.store(:local, "my_street/1.41.walt-small.you.walt.end", "3")
   tab.store(:local, key_of(twin_row), "first")

@@ -59,6 +59,13 @@ pub fn listed(tab: BrowserTab) -> List<Text> {
   })
 }
 
+pub fn look_at_list(tab: BrowserTab) -> List<Text> {
+  tab.click("Streets")
+  found = listed(tab)
+  tab.click("Close")
+  found
+}
+
 // Saves a street as another tab would.
 pub fn store_street(tab: BrowserTab, made: Design, rank: Int) {
   tab.store(:local, "my_street/{link.write(made)}", "{rank}")

@@ -11,7 +11,7 @@ import ./street { Owner }
 import ./town { StreetNumber, street_count }
 import ./handmade
 
-pub view StreetList(on.close, on.make) {
+pub view StreetList(on.close, on.make, on.edit: Design) {
   task show_current_street { Window.scroll_into_view("current-street") }
 
   <Dialog class="street-list" aria-label="Streets" on.close={on.close()}>
@@ -25,14 +25,14 @@ pub view StreetList(on.close, on.make) {
         <Icon name={icons.x}/>
       </button>
     </header>
-    <MyStreets on.leave={on.close()}/>
+    <MyStreets on.leave={on.close()} on.edit={on.edit(value)}/>
     <h3>"In town"</h3>
     <Streets first={1} last={handmade.streets.size} on.leave={on.close()}/>
     <Outskirts on.leave={on.close()}/>
   </Dialog>
 }
 
-view MyStreets(on.leave) {
+view MyStreets(on.leave, on.edit: Design) {
   <section class="mine" aria-label="My streets" tabindex="-1">
     <h3>"My streets"</h3>
     if my_streets.entries.is_empty() {
@@ -53,6 +53,7 @@ view MyStreets(on.leave) {
             <Stars count={progress.stars_on_layout(made.layout)}/>
           </a>
           <div class="actions">
+            <button class="ghost small" aria-label="Edit {made.name}" on.click={on.edit(made)}>"Edit"</button>
             <button
               class="ghost small"
               aria-label="Delete {made.name}"
