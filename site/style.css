@@ -28,7 +28,8 @@ h1 { margin: 0; color: var(--primary-text); font-size: 1.7rem; font-style: itali
 hgroup h2 { margin: 0; font-size: 1.15rem; white-space: nowrap }
 
 /* A name that a player chose keeps its spaces, and may have none to wrap at. */
-.made-name, hgroup .made-name { white-space: pre-wrap; overflow-wrap: anywhere }
+.made-name { white-space: pre-wrap; overflow-wrap: anywhere }
+h2.made-name { font-size: 1rem; line-height: 1.1 }
 
 .homecomings { display: flex; gap: 0.2rem; align-items: center; margin: 0; font-size: 0.85rem }
 .homecomings span { display: flex; color: var(--muted-foreground); opacity: 0.45 }
@@ -39,9 +40,12 @@ hgroup h2 { margin: 0; font-size: 1.15rem; white-space: nowrap }
 .vegetable-icon { width: 4.2rem; height: 2rem }
 nav { display: flex; gap: 0.25rem }
 
-dialog.confirm { overflow-wrap: anywhere }
+dialog.confirm h2 { margin-bottom: 1rem; overflow-wrap: anywhere }
 dialog > header { display: flex; gap: 0.9rem; align-items: center }
 dialog h2 { margin: 0; font: italic 700 1.5rem var(--font-heading) }
+
+/* In their usual corner, they'd cover Throw, or Save and play. */
+.toasts { --toasts-inset: 8.5rem 1rem auto auto }
 
 @media (max-width: 720px) {
   main > header { justify-content: space-between; gap: 0.25rem }

@@ -27,7 +27,7 @@ pub view People() {
   </g>
   for yard, actor in @actors key yard {
     <Person actor={actor}>
-      if actor.person is :neighbor(neighbor) { <Belongings neighbor={neighbor}/> }
+      if actor.person is :neighbor(neighbor) { <Belongings neighbor={neighbor} wish_shift={actor.wish_shift}/> }
     </Person>
   }
 }
@@ -41,11 +41,10 @@ pub view Residents(plan: Street) {
     <g transform="translate({plan.home().x - 62})"><Basket hefts={plan.crop}/></g>
   }
   for yard, owner in plan.owners key yard {
-    <Person
-      actor={cast.actor(game, yard, [], if has_home { aiming.to_begin(plan).angle } else { 0 })}
-    >
+    actor = cast.actor(game, yard, [], if has_home { aiming.to_begin(plan).angle } else { 0 })
+    <Person actor={actor}>
       if owner is :neighbor(neighbor) and plan.wish_of(neighbor) is some(heft) {
-        <WishBubble heft={heft}/>
+        <g transform="translate({actor.wish_shift})"><WishBubble heft={heft}/></g>
       }
     </Person>
   }
@@ -61,7 +60,7 @@ view Person(actor: Actor, children: view()) {
 }
 
 // What a neighbor has kept, and what's on their mind.
-view Belongings(neighbor: Neighbor) {
+view Belongings(neighbor: Neighbor, wish_shift: Int) {
   game = session.game
   kept: read Zucchini? = game.crop.first_where(zucchini => zucchini.keeper == neighbor)
 
@@ -78,7 +77,8 @@ view Belongings(neighbor: Neighbor) {
 
   if is_watchful { <WatchfulEye/> }
   if kept is none and game.street.wish_of(neighbor) is some(heft) {
-    <g transform="translate({if is_watchful { 14 } else { 0 }} {if is_watchful { -18 } else { 0 }})">
+    (across, up) = if is_watchful { (14, 18) } else { (0, 0) }
+    <g transform="translate({wish_shift + across} {-up})">
       <WishBubble heft={heft}/>
     </g>
   } else if kept is not none and not is_watchful {

@@ -74,10 +74,19 @@ view Page(street: Text = "") at "/" {
       <LinkNotice on.list={@overlay = :streets}/>
     }
     if @overlay == :streets {
-      <StreetList on.close={@overlay = none} on.make={make_a_street()} on.edit={@overlay = :editor(value, true)}/>
+      <StreetList
+        on.close={@overlay = none}
+        on.make={make_a_street()}
+        on.edit={@overlay = :editor(value, true)}
+      />
     }
     if @overlay is some(:editor(start, is_listed)) {
-      <Editor start={start} edited={if is_listed { start } else { none }} on.cancel={@overlay = :streets} on.save={@overlay = none}/>
+      <Editor
+        start={start}
+        edited={if is_listed { start } else { none }}
+        on.cancel={@overlay = :streets}
+        on.save={@overlay = none}
+      />
     }
     if @overlay == :help { <Help on.close={@overlay = none}/> }
     <dialog.ConfirmDialog/>

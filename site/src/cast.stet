@@ -8,7 +8,12 @@ import ./street { Owner, Spot, Street }
 // People stand this far behind a zucchini that they hold.
 const arm_length = 22
 
-pub data Actor { person: Owner, x: Int, height: Int, facing: Int, pose: Pose, mood: Mood }
+// On a phone, a wish's bubble reaches this far to each side of where it's drawn.
+const bubble_left = 54
+const bubble_right = 82
+
+// `wish_shift` keeps the bubble over their own yard, clear of the next one and of the street's end.
+pub data Actor { person: Owner, x: Int, height: Int, facing: Int, pose: Pose, mood: Mood, wish_shift: Int }
 
 // `beats` are those that have begun, and are empty between throws.
 pub fn actor(game: Game, yard: Int, beats: [Beat], your_angle: Int) -> Actor {
@@ -30,7 +35,8 @@ pub fn actor(game: Game, yard: Int, beats: [Beat], your_angle: Int) -> Actor {
 
   left_fence = yard * plan.yard_width()
   x = (spot.x - facing * arm_length).clamp(left_fence + 18, left_fence + plan.yard_width() - 18)
-  Actor { person, x, height: spot.height, facing, pose, mood }
+  wish_x = x.clamp(left_fence + bubble_left, left_fence + plan.yard_width() - bubble_right)
+  Actor { person, x, height: spot.height, facing, pose, mood, wish_shift: wish_x - x }
 }
 
 // The middle of the yard, or beside whatever is there.

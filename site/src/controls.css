@@ -31,6 +31,10 @@
 
 .basket button[aria-pressed="true"] { border-color: #2f7d3b; background: #fffdf3; font-weight: 600 }
 
+/* A made street can have five, which take no more room than four. */
+.basket:has(button:nth-of-type(5)) button { width: 3.55rem }
+.basket:has(button:nth-of-type(5)) :global(svg) { width: 100% }
+
 label { flex: 1 1 8rem; gap: 0.1rem; font-size: 0.85rem; font-weight: 400 }
 label b { font-variant-numeric: tabular-nums }
 input { width: 100% }

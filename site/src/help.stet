@@ -49,6 +49,11 @@ pub view Help(on.close) {
           "{words.list(Star.all.map(star => "“{star.label}”"))}. "
           "Start over doesn't give back the star that a hint costs, though it forgives an Undo."
         </p>
+        <p>
+          "To set a friend a puzzle, press Streets and then "
+          <b>"Make a street."</b>
+          " The editor says whether it can be won. Save and play, and then Copy link to send it."
+        </p>
       </div>
       <shortcuts.Sheet class="wide-only" commands={keys.commands}/>
     </div>

@@ -42,3 +42,9 @@ test "the keys do nothing behind the help, which lists them" {
   tab.press("escape")
   expect tab.count(css("dialog")) == 0 and basket(tab) == ["medium", "small"]
 }
+
+test "the help mentions the editor" {
+  tab = open_muted("/")
+  tab.click("How to play")
+  expect tab.has_text(css("dialog"), "Make a street. The editor says whether it can be won.")
+}

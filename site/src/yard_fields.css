@@ -13,7 +13,7 @@
 .yards :global(li > button) { position: absolute; top: 0.25rem; left: 0.2rem }
 
 .yard { display: flex; flex-direction: column; gap: 0.3rem; height: 100%; font-size: 0.85rem }
-.title { display: flex; align-items: center; justify-content: space-between; padding-left: 1.9rem }
+.title { display: flex; align-items: center; justify-content: space-between; min-height: 2rem; padding-left: 2.1rem }
 .owner { display: flex; gap: 0.3rem; align-items: center }
 .owner :global(svg) { flex: none }
 select { width: 100%; min-width: 0 }

@@ -6,10 +6,11 @@ import ./vegetable { Vegetable }
 pub view Basket(hefts: List<Heft>) {
   <g stroke="#2c2a33" stroke-width="1.6" stroke-linejoin="round">
     for i, heft in hefts key i {
-      offset = i * 2 - (hefts.size - 1)
+      // More than three are packed closer, so that they stay inside the street.
+      offset = F64(i * 2 - (hefts.size - 1)) * 2.0 / F64(max(hefts.size - 1, 2))
       <g
         class="zucchini"
-        transform="translate({offset * 3} -4) rotate({offset * 8 - 90}) translate({flight.radius_of(heft) * 2.6})"
+        transform="translate({offset * 3.0} -4) rotate({offset * 8.0 - 90.0}) translate({flight.radius_of(heft) * 2.6})"
       >
         <Vegetable heft={heft}/>
       </g>
