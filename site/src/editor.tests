@@ -1,4 +1,4 @@
-import test_tabs { becomes_true, css, open_tab, wait }
+import test_tabs { becomes_true, css, open_blank_tab, open_tab, wait }
 import ./editing {
   can_be_won, edit_street, findings, make_a_street, save_and_play, set_yard, working, yards_shown,
 }
@@ -276,4 +276,26 @@ test "an edit that the browser won't save leaves the old street" {
   tab.click("Save and play")
   tab.click("Cancel")
   expect listed(tab) == ["Test Row, 0 of 3 stars"]
+}
+
+test "a yard can be moved by the mouse or by a finger" {
+  set_time_limit(120s)
+  tab = open_blank_tab()
+  tab.add_touch_screen()
+  tab.visit("/")
+  make_a_street(tab)
+  tab.drag(css(".yards li:first-child > button"), css(".yards li:nth-child(2) > button"))
+  expect yards_shown(tab) == ["you", "walt small", "gus none", "mabel medium"]
+
+  wait(1s)
+  tab.tap(css(".yards li:nth-child(4) > button"))
+  tab.tap(css(".yards li:nth-child(3) > button"))
+  expect yards_shown(tab) == ["you", "walt small", "mabel medium", "gus none"]
+}
+
+test "nothing that someone might press breaks the editor" {
+  set_time_limit(240s)
+  tab = open_made(bouncy_row)
+  make_a_street(tab)
+  tab.run_random_steps(60)
 }
