@@ -36,6 +36,8 @@ SPEC.md is the brief, and these add to it. Six must always hold:
   the street. One that lands in your own yard counts, whoever threw it.
 - **A zucchini is returned by balloon,** since a neighbor's own throw never varies.
 - A neighbor has at most one wish, and lets go of a zucchini at hand height above where it stopped.
+- A zucchini that's wedged between a treetop and the end wall drops through the leaves. That can only
+  happen on a made street.
 - **The binoculars look at one stop.** They show a neighbor throwing it on who would send it home
   after having it earlier on that trip.
 
@@ -66,7 +68,7 @@ SPEC.md is the brief, and these add to it. Six must always hold:
   it scrolls. Picking the street that you're on only closes the list.
 - **Damaged stars aren't rescued.** One bad entry, as after an edit by hand, makes the page start from
   none on every street, without saying so. The next win replaces them, and the old text is kept under
-  the key `progress.unread`.
+  the key `progress.unread`. Made streets' stars are under `layout_progress`, and fare the same, apart.
 - **Two wins at the same instant don't matter.** A browser has no lock on its storage, so if two tabs
   save a win within a few milliseconds, one of those wins can be lost.
 
@@ -106,7 +108,9 @@ SPEC.md is the brief, and these add to it. Six must always hold:
 
 - **Every rule holds as on the 60,** but the winning card has no "Next street".
 - **Its address is its link,** so a reload or Back opens it afresh. Save and play on the very street that
-  you're on, with nothing changed, is like Start over, and doesn't give back a hint's star.
+  you're on, with nothing changed, is like Start over, and doesn't give back a hint's star. After any
+  change, even to the name alone, it opens afresh.
+- **It's checked as it opens,** even from My streets. That takes under a second, and mostly no time.
 - **Stars belong to the layout,** which is everything but the name. Renaming keeps them, a new layout has
   none, and one that's changed back, or deleted and made again, has its old ones. They're saved even if
   you haven't kept the street. They don't count in the list's total, even on a copy of one of the 60.
@@ -168,9 +172,27 @@ An attempt at a street, and its stars (attempt.stet, stars.stet and progress.ste
   afresh, are only tested.
 - Asking for a hint leaves the same one in your hand.
 - The rule for saving a win keeps the better of the old and new stars for that street, and changes no
-  other's. The function that saves always calls that rule, and the compiler checks that only it and the
-  Mute button write to the browser's storage. That those two do nothing else to your stars is only
-  tested.
+  other's. The two functions that save stars, for the 60 and for made streets, always call that rule.
+  The compiler checks that only they, My streets and the Mute button write to the browser's storage,
+  and My streets is proved to write only its own keys. That the others do nothing else to your stars,
+  and that a made street's win goes to the second function, are only tested.
+
+Made streets (design, trial, link, shelf and my_streets, with proofs/):
+
+- A street passes the check of its limits just when it keeps them. Its yards, wishes and basket are
+  those of its layout, in order. Where its things and tall fences stand is only tested.
+- A made street can be saved or opened only as a `Playable`. Each of those keeps the limits, and holds a
+  game that won that very street, by throws that you're able to make. That the page then plays that
+  street is only tested.
+- When the check gives up, no throw of yours fills a wish that it names, in any game where those are all
+  still unfilled. So no order of throws does. That the check ends, and that it names at least one wish
+  when it gives up, are only tested.
+- The code in a link reads back as exactly the street that it was written from, name and all. No code
+  that breaks the limits is accepted. That the browser carries the code unchanged, that one that's cut
+  short is refused as such, and that the form is the one above, are only tested.
+- The rule for a street's place in My streets refuses it just when it would be a 41st. An edit keeps its
+  place, and a new one goes above the rest. Saving removes no street but the one that was edited, and
+  that only once the new one is saved. Reading them back from storage is only tested.
 
 The binoculars and the hints, in part (outlook.stet, routes.stet and proofs/routes.stet):
 
@@ -185,7 +207,8 @@ The binoculars and the hints, in part (outlook.stet, routes.stet and proofs/rout
   tested.
 
 Finding a street's name and faces for the list works out no throw (town.stet). That they're the right
-ones is only tested. How long the list takes to draw was measured by hand, at about 60 ms.
+ones is only tested. How long the list takes to draw was measured by hand, at 60 to 80 ms, with or without
+40 made streets.
 
 The proofs stop at the page: they don't cover what it draws, or what it passes to these rules. They
 say nothing of a call that panics, as one would on a street that had no yard of yours.
@@ -194,8 +217,8 @@ say nothing of a call that panics, as one would on a street that had no yard of 
 
 - **Where a throw stops.** The proofs hold whatever the flight does. Tests compare it with a parabola
   that was worked out by hand, and try each kind of obstacle and each weight. Every throw that anyone
-  can make on the 60 streets comes to rest by itself. One that hadn't after 15 seconds would end on
-  the grass below it.
+  can make on the 60 streets, and on 30 generated ones, comes to rest by itself. One that hadn't after
+  15 seconds would end on the grass below it.
 - **All 60 streets can be won,** with at least 25 good landing spots for each throw of the solution
   that's tried. Each has a yard of yours, and nobody on it has two wishes.
 - **The binoculars** are compared with every stop of every trip on the 60 streets, and with generated
@@ -204,10 +227,13 @@ say nothing of a call that panics, as one would on a street that had no yard of 
 - **The hints and "No route left"** are compared with a plain search that has its own rules, and tries
   every throw, misses included. That's done in every position that can arise on the 60 streets, where
   the hints get one aim for each chain of yards, and in generated games, where they get every aim.
+  Some of those games are on a made street of five giants.
+- **The editor's answer** is compared with that plain search on 40 generated streets. A copy of any of
+  the 60 keeps the limits and can be won. Its ticket's eight cases are tests.
 - **What the handmade streets' advice says** about their own yards is compared with every throw there.
-- **The layout** of two streets has no overlapping controls or labels, at every tenth width from 321 to
-  1191 pixels. In four sizes of window, the list opens with your street in view, and keeps Close and the
-  total there as it scrolls.
+- **The layout** of three streets has no overlapping controls or labels, at every tenth width from 321 to
+  1191 pixels, and the editor has none at every twentieth. In four sizes of window, the list opens with
+  your street in view, and keeps Close and the total there as it scrolls.
 - **All that the page shows and does,** including the playback, the keys, touch, which stars it saves,
   and that the picture has each zucchini once. Generated key presses are compared with a plain record
   of the throws. The sounds are played in tests, but nothing listens to them.
@@ -217,7 +243,7 @@ flights, also run `stet test --js site/src/town.tests site/src/outlook.tests`.
 
 ### Checked as it runs
 
-Saved stars are checked as they're read.
+Saved stars and saved streets are checked as they're read.
 
 ## The code
 
@@ -228,18 +254,24 @@ It's all in site/src.
 | neighbors, street, trip, game, attempt, stars | The rules |
 | vector, obstacles, flight, aiming | How a zucchini is aimed, and how it flies |
 | routes, outlook | The search behind hints, and the binoculars' one throw ahead |
-| proofs/ | Why that search may skip most throws |
+| design, trial, link, shelf, draft | A made street: its limits, whether it can be won, its link, its place in the list, and its edits |
+| proofs/ | Why the searches may skip most throws, and why a link reads back |
 | town, handmade, outskirts | The streets |
 | script, cast, words | How a trip is played back and told |
-| session, hints, progress | The page's state |
+| session, hints, progress, my_streets | The page's state |
 | app, stage, actors, peek, plates, controls, news, verdict, street_list, help, keys, sound | The views and the input |
+| editor, yard_fields, arrival, sharing | The views for making a street, opening its link and sending it |
 | art/ | The drawings |
 | plain_search.tests, plain_session.tests | The slow, plain versions that the hints and the page are compared with |
 
-The page uses Stet's look, icons, dialog and shortcuts. It leaves out these parts:
+The page uses Stet's look, icons, dialog, shortcuts, toasts and extra/sortable. It leaves out these parts:
 
 - extra/undo, since a claim can't name the steps in its history, and a plain list is as short.
 - extra/zoomable and extra/gestures, since a drag in the street aims, and so can't also pan. On a
   phone, the picture zooms in on a trip by itself.
 - extra/data_table, since the name plates have to line up under the yards, and nothing else is a table.
-- Toasts and tooltips, since what they'd say has to stay in view while you aim.
+- Tooltips, and toasts for the game's own news, since that has to stay in view while you aim.
+- The combobox and menus, since the editor's choices are a few plain words, which a `<select>` shows
+  best on a phone.
+- `storage.records` for My streets, since it only learns later that a save failed. A key for each street
+  keeps tabs apart just as well.
