@@ -27,7 +27,9 @@ pub view People() {
   </g>
   for yard, actor in @actors key yard {
     <Person actor={actor}>
-      if actor.person is :neighbor(neighbor) { <Belongings neighbor={neighbor} wish_shift={actor.wish_shift}/> }
+      if actor.person is :neighbor(neighbor) {
+        <Belongings neighbor={neighbor} wish_shift={actor.wish_shift}/>
+      }
     </Person>
   }
 }

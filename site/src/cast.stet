@@ -13,7 +13,15 @@ const bubble_left = 54
 const bubble_right = 82
 
 // `wish_shift` keeps the bubble over their own yard, clear of the next one and of the street's end.
-pub data Actor { person: Owner, x: Int, height: Int, facing: Int, pose: Pose, mood: Mood, wish_shift: Int }
+pub data Actor {
+  person: Owner,
+  x: Int,
+  height: Int,
+  facing: Int,
+  pose: Pose,
+  mood: Mood,
+  wish_shift: Int,
+}
 
 // `beats` are those that have begun, and are empty between throws.
 pub fn actor(game: Game, yard: Int, beats: [Beat], your_angle: Int) -> Actor {

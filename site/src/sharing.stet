@@ -38,7 +38,9 @@ pub view Sharing(playable: Playable) {
 
   <div class="sharing">
     if not my_streets.has(playable.design) {
-      <button class="small" on.click={keep(playable)}><Icon name={icons.bookmark}/>"Keep this street"</button>
+      <button class="small" on.click={keep(playable)}>
+        <Icon name={icons.bookmark}/>"Keep this street"
+      </button>
     }
     <button class="small" on.click={copy_link()}><Icon name={icons.link}/>"Copy link"</button>
   </div>

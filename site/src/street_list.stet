@@ -53,7 +53,9 @@ view MyStreets(on.leave, on.edit: Design) {
             <Stars count={progress.stars_on_layout(made.layout)}/>
           </a>
           <div class="actions">
-            <button class="ghost small" aria-label="Edit {made.name}" on.click={on.edit(made)}>"Edit"</button>
+            <button class="ghost small" aria-label="Edit {made.name}" on.click={on.edit(made)}>
+              "Edit"
+            </button>
             <button
               class="ghost small"
               aria-label="Delete {made.name}"

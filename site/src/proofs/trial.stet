@@ -13,9 +13,9 @@ pub proof fn named_wishes_stay_unfilled(over: Trial, game: Game, number: Int, ai
 
   claim if made.ending is :kept(keeper) { not over.game.is_waiting(keeper, made.heft) }
 
+  // If it did, the same throw would have worked in the trial, which tried it and saw it come home.
   if made.ending is :kept(keeper) and over.game.is_waiting(keeper, made.heft) {
     has_every_angle(aim.angle)
-    prove delivers_nothing(over.game, made.heft, aim.angle)
     prove over.game.wanting(made.heft).has(keeper)
     twin = first_in_basket(over.game, made.heft) else return
     prove comes_home(over.game, twin, aim)
@@ -26,7 +26,4 @@ pub proof fn named_wishes_stay_unfilled(over: Trial, game: Game, number: Int, ai
 proof fn has_every_angle(angle: Int) {
   require -75 <= angle <= 75
   claim angles.has(angle)
-
-  prove every i in 0..151 { angles.has(i - 75) }
-  prove angles.has((angle + 75) - 75)
 }
