@@ -101,7 +101,8 @@ pub fn Reach.good_trips(self, game: Game, number: Int) -> List<Trip> {
 // are unaffected, since they're wanted by other people.
 fn Reach.harmless_deliveries(self, game: Game, number: Int) -> List<Trip> {
   heft = game.crop[number].heft
-  chains = @chains(game, heft)
+  has_twin = game.basket().any(other => other != number and game.crop[other].heft == heft)
+  chains: List<Chain> = if has_twin { @chains(game, heft) } else { [] }
   var good = List<Trip>()
   for _, trips in @deliveries(game, number).group_by(delivery => delivery.ending) {
     var after = game
