@@ -120,7 +120,6 @@ type Chain = List<Neighbor>
 
 fn Reach.chains(self, game: Game, heft: Heft) -> List<Chain> {
   var chains = List<Chain>()
-  if game.wanting(heft).is_empty() { return chains }
   for (size, _), aim in @aims {
     if size != heft { continue }
     chain = trip.follow(game.street, heft, aim, [], []).passers()
@@ -162,7 +161,11 @@ fn keeper_on(chain: [Neighbor], zucchini: Zucchini, waiting: [Neighbor]) -> Neig
 pub fn may_be_stuck(game: Game) -> Bool { game.homecomings() > 0 and game.standing() == :playing }
 
 pub fn Reach.can_win(self, game: Game) -> Bool {
-  Heft.all.all(heft => can_place_all(game, heft, @chains(game, heft)))
+  Heft.all.all(heft => match game.basket().filter(number => game.crop[number].heft == heft) {
+    [] => true
+    [only] => not @deliveries(game, only).is_empty()
+    else => can_place_all(game, heft, @chains(game, heft))
+  })
 }
 
 pub fn Reach.is_stuck(self, game: Game) -> Bool { may_be_stuck(game) and not @can_win(game) }
