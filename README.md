@@ -7,7 +7,7 @@ with 12 handmade streets, 48 that are grown from seeds, and an editor for making
 Pick a zucchini, drag in the street or use the sliders to aim, and press **Throw**. Slide the
 **binoculars** to see how a yard's owner would throw from any spot. A street earns a star for an
 empty basket, one if nothing came home, and one for doing without Undo and hints. The **?** button
-has the rules and the keys. The browser keeps your stars, but not a street that's half played.
+has the rules and the keys. The browser keeps your stars, and the street that you left half played.
 
     stet run --watch    # serves it at http://127.0.0.1:8080
     stet test           # needs Node 22.15 or later, and Chromium
@@ -18,7 +18,7 @@ It's written in Stet, whose pages are experimental. It has only been tried in Ch
 
 ## The rules
 
-SPEC.md is the brief, and these add to it. Six must always hold:
+SPEC.md is the brief, and these add to it. Eight must always hold:
 
 - A win never earns "No undo or hints" if you've asked for a hint since you opened that street or last
   won it.
@@ -27,6 +27,8 @@ SPEC.md is the brief, and these add to it. Six must always hold:
 - Every street that you're given to play can be won, whether you made it or opened a link.
 - A link gives your friend exactly your street.
 - Nothing that you do with made streets changes your stars on the 60.
+- Coming back to the remembered street never loses a throw that stands, or makes one twice.
+- Remembering or forgetting a game never changes your saved stars or My streets.
 
 ### The street
 
@@ -51,13 +53,38 @@ SPEC.md is the brief, and these add to it. Six must always hold:
 - **Starting again after a win,** by any of those or by Play again, clears the hint and puts the aim
   back to the street's opening aim. A win counts from the moment that it's thrown, so that goes for
   starting over during the winning trip too.
-- **A reload, or coming from another street, opens a street afresh.** A player who remembers a hint's
-  numbers can then put them in again, and earn the star. That's the limit of the rule.
+- **A reload, or coming from another street, opens any street but the remembered one afresh.** A player who
+  remembers a hint's numbers can then put them in again, and earn the star. That's the limit of the rule.
 - **There's no Undo while the basket's last zucchini is on its trip,** however that will end. The button
   is grayed out, and the U key does nothing. Undo works again once it has come home, and during any
   other trip, but not after a win.
 - **An undone throw doesn't count as having come home,** so Undo costs one star and not two.
-- **A half-played street isn't protected.** A reload, Back or the R key discards it at once.
+- **Start over doesn't ask first.** It, or the R key, discards a half-played street at once.
+
+### Picking up where you left off
+
+- **A street is half played** when at least one throw stands and it isn't won. A lost one is too.
+- **The browser remembers one:** the street on which you last threw, be it one of the 60 or a made one.
+  Only a throw on another street replaces it, even a throw that wins there. It's forgotten once you win
+  it, start it over or undo every throw.
+- **Coming back to it carries on,** by a reload, Back, the list or its address. The basket, the wishes, the
+  throws that came home and who has seen which zucchini are as you left them, and Undo can take back every
+  throw. A trip that you left has ended, and a lost street shows its card. The sliders show the last throw
+  that stands, and your hand has what it had just after that throw.
+- **A hint or an Undo still costs the third star,** even one that came after the last throw. The golden
+  grass is gone until you press Hint again.
+- **The line under the street** says "Picked up where you left off.", and then tells the last trip. That
+  lasts until you throw, undo, ask for a hint or start over.
+- **The bare address opens the remembered street,** or else the first that's unfinished. So does an address
+  that names no street.
+- **With two tabs, the last to throw is remembered,** and neither changes the game on the other's screen.
+  Undo and Start over only change what's remembered in a tab that has that very game, with the same
+  throws. A hint on the remembered street counts against the remembered game, whichever tab asked for it.
+- **A remembered game that can't be read** opens afresh, with no message.
+- **If the browser won't save, the game still plays,** and nothing is remembered. An older game isn't kept
+  in its place, since that would lack a throw.
+- **A browser that crashes or is killed outright** may not have written its last minute to disk. That goes
+  for the remembered game as it does for stars. Closing or reloading a tab loses nothing.
 
 ### Your stars, and the list of streets
 
@@ -107,9 +134,10 @@ SPEC.md is the brief, and these add to it. Six must always hold:
 ### Playing a made street
 
 - **Every rule holds as on the 60,** but the winning card has no "Next street".
-- **Its address is its link,** so a reload or Back opens it afresh. Save and play on the very street that
+- **Its address is its link,** so a reload or Back comes back to it. It's remembered when it's half played,
+  whether or not it's in My streets, and that doesn't put it there. Save and play on the very street that
   you're on, with nothing changed, is like Start over, and doesn't give back a hint's star. After any
-  change, even to the name alone, it opens afresh.
+  change, even to the name alone, it's another street.
 - **It's checked as it opens,** even from My streets. That takes under a second, and mostly no time.
 - **Stars belong to the layout,** which is everything but the name. Renaming keeps them, a new layout has
   none, and one that's changed back, or deleted and made again, has its old ones. They're saved even if
