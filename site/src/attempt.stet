@@ -1,6 +1,6 @@
 // Your go at a street: the game so far, the zucchini in your hand, and the help that you've had.
 import ./aiming
-import ./game { Game }
+import ./game { Game, Throw }
 import ./neighbors { Aim }
 import ./stars { Star }
 import ./street { Street }
@@ -15,6 +15,7 @@ pub type Attempt {
   pub readonly wants_hint: Bool = false,
   pub readonly was_hinted: Bool = false,
   pub readonly was_undone: Bool = false,
+  pub readonly is_just_picked_up: Bool = false,  // Nothing has happened since you came back to it.
 }
   // Whenever you can throw, the one in your hand is in the basket.
   claim if @can_throw() { @game.basket().has(@chosen) }
@@ -68,6 +69,19 @@ pub fn Attempt.new(take plan: Street) -> Attempt {
   claim not result.is_playing_back and not result.was_hinted and not result.was_undone
 
   Attempt { game: Game(plan) }
+}
+
+// Carries on from these throws, by making them again. Returns none if the game refuses one.
+pub fn pick_up(plan: Street, throws: [Throw], was_hinted: Bool, was_undone: Bool) -> Attempt? {
+  var attempt = Attempt { game: Game(plan), was_hinted, was_undone }
+  for throw in throws {
+    attempt.choose(throw.number)
+    if attempt.chosen != throw.number or not attempt.throw(throw.aim) { return none }
+    attempt.finish_trip()
+  }
+
+  attempt.is_just_picked_up = true
+  attempt
 }
 
 pub fn Attempt.can_throw(self) -> Bool {
@@ -143,6 +157,7 @@ pub fn Attempt.throw(edit self, aim: Aim) -> Bool {
   @earlier.push(before)
   @is_playing_back = true
   @wants_hint = false
+  @is_just_picked_up = false
   true
 }
 
@@ -175,6 +190,7 @@ pub fn Attempt.undo(edit self) -> Aim? {
   @is_playing_back = false
   @wants_hint = false
   @was_undone = true
+  @is_just_picked_up = false
   aim
 }
 
@@ -187,6 +203,7 @@ pub fn Attempt.ask_for_hint(edit self) {
   if not @can_throw() { return }
   @was_hinted = true
   @wants_hint = true
+  @is_just_picked_up = false
 }
 
 // Refills the basket. Only a win clears a hint, and then this returns the aim to go back to, since

@@ -13,6 +13,9 @@ pub data Zucchini { heft: Heft, keeper: Neighbor? = none, known_to: List<Neighbo
 // `number` is the zucchini's place in the crop.
 pub data Turn { number: Int, trip: Trip }
 
+// Your own part in a turn, from which the rest follows.
+pub data Throw { number: Int, aim: Aim }
+
 pub type Standing = playing | won | lost
 
 pub type Game {
@@ -86,6 +89,10 @@ pub fn Game.basket(self) -> List<Int> {
   }
 
   numbers
+}
+
+pub fn Game.throws(self) -> List<Throw> {
+  @turns.map(turn => Throw { number: turn.number, aim: turn.trip.legs[0].aim })
 }
 
 pub fn Game.has_kept_one(self, neighbor: Neighbor) -> Bool {
