@@ -8,6 +8,7 @@ import ./controls { Controls }
 import ./design { Design }
 import ./editor { Editor }
 import ./game { max_homecomings }
+import ./half_played
 import ./help { Help }
 import ./keys
 import ./my_streets
@@ -23,11 +24,13 @@ import ./street_list { StreetList }
 import ./town { StreetNumber }
 import ./verdict { Verdict }
 
-// Nothing writes to the browser's storage but saving a win, My streets and the Mute button.
+// Nothing writes to the browser's storage but saving a win, My streets, the half-played street and
+// the Mute button.
 claim never uses Storage.set except [
   progress.record,
   progress.record_layout,
   my_streets.write,
+  half_played.write,
   MuteButton,
 ]
 

@@ -24,17 +24,17 @@ test "a link opens its street, whose win has no next street and earns nothing on
     == `{"best":{"walt-small.you.hank-trampoline-middle.mabel-giant":3}}`
 }
 
-test "a reload or Back opens a made street afresh" {
+test "a reload picks up a made street, and Back opens it afresh after a throw elsewhere" {
   tab = open_made(test_row)
   throw(tab, -30, 44)
   tab.reload()
   await_street(tab)
-  expect basket(tab) == ["small", "medium"]
+  expect basket(tab) == ["medium"]
 
   tab.click("Hint")
-  throw(tab, -30, 44)
   tab.click("Streets")
   tab.click(css("a", showing: "Marrow Mews"))
+  throw(tab, 30, 44)
   tab.back()
   await_street(tab)
   expect street_name(tab) == "Test Row" and basket(tab) == ["small", "medium"]

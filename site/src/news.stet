@@ -10,6 +10,7 @@ pub view News() {
     } else if session.wants_hint and not hints.is_stuck {
       <Hint/>
     } else if session.game.turns.last() is some(turn) {
+      if session.is_just_picked_up { "Picked up where you left off. " }
       {words.story(turn.trip)}
     } else {
       {session.game.street.advice}

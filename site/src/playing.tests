@@ -36,6 +36,11 @@ pub fn place_of(tab: BrowserTab, selector: Str) -> (F64, F64) {
   (x.to_float() else panic("it has no x"), -((y else "0").to_float() else panic("it has no y")))
 }
 
+pub fn pick_street(tab: BrowserTab, name: Str) {
+  tab.click("Streets")
+  tab.click(css("a", showing: name))
+}
+
 // Waits until a made street's link has been checked.
 pub fn await_street(tab: BrowserTab) {
   expect becomes_true(10s, () => not tab.is_visible("Checking that this street can be won…"))

@@ -1,9 +1,11 @@
 // The street that's being played, and what you're about to do on it.
 import ./aiming
 import ./attempt { Attempt }
+import ./bookmark { Move, StreetId }
 import ./design { Design }
 import ./flight
 import ./game { Game }
+import ./half_played
 import ./link { Refusal }
 import ./neighbors { Neighbor }
 import ./progress { StarCount }
@@ -29,6 +31,12 @@ pub live made: Design? = @playable?.design
 pub live has_street = @whereabouts is :numbered(_) | :made(_)
 pub live name: Text = @made?.name else @game.street.name
 
+live street_id: StreetId? = match @whereabouts {
+  :numbered(number) => :numbered(number)
+  :made(playable) => :made(link.write(playable.design))
+  :checking | :refused(_) => none
+}
+
 pub live game: Game = @attempt.shown()
 pub live basket = @attempt.basket()
 pub live chosen = @attempt.chosen
@@ -36,6 +44,7 @@ pub live chosen_heft: Heft = @game.crop[@chosen].heft
 pub live can_throw = @attempt.can_throw()
 pub live can_undo = @attempt.can_undo()
 pub live wants_hint = @attempt.wants_hint
+pub live is_just_picked_up = @attempt.is_just_picked_up
 pub live stars_earned = @attempt.stars()
 
 pub live playback: Script? =
@@ -71,7 +80,14 @@ pub fn choose_next() {
 pub fn throw() {
   if not @attempt.throw(@aim) { return }
   @cursor = Cursor {}
+
+  // A game that's won is forgotten first, so that it can't take up the room that its stars need.
+  remember(:threw)
   if @attempt.game.standing() == :won { save_win(@whereabouts, @stars_earned.size) }
+}
+
+fn remember(move: Move) {
+  if @street_id is some(id) { half_played.note(id, move, @attempt) }
 }
 
 // Only a win on one of the 60 goes among their stars.
@@ -101,27 +117,34 @@ task play_back {
 pub fn finish_trip() { @attempt.finish_trip() }
 
 pub fn undo() {
-  if @attempt.undo() is some(as_it_was) { @aim = as_it_was }
+  before = @attempt.game.throws()
+  @aim = @attempt.undo() else return
+  remember(:took_back(before))
 }
 
-pub fn ask_for_hint() { @attempt.ask_for_hint() }
+pub fn ask_for_hint() {
+  @attempt.ask_for_hint()
+  if @wants_hint { remember(:asked_for_hint) }
+}
 
 pub fn go_to(take wanted: Whereabouts) {
+  @whereabouts = wanted
   match wanted {
     :numbered(number) => open(town.street_at(number))
     :made(playable) => open(playable.street())
     :checking | :refused(_) => finish_trip()
   }
-
-  @whereabouts = wanted
 }
 
 fn open(take plan: Street) {
-  @aim = aiming.to_begin(plan)
+  id = @street_id else panic("there's a street to open")
+  @attempt = half_played.pick_up(id, plan) else Attempt(plan)
+  @aim = @attempt.game.throws().last()?.aim else aiming.to_begin(plan)
   @peek_x = aiming.first_peek(plan)
-  @attempt = Attempt(plan)
 }
 
 pub fn start_over() {
+  before = @attempt.game.throws()
   if @attempt.start_over() is some(opening) { @aim = opening }
+  remember(:took_back(before))
 }

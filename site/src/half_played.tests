@@ -1,0 +1,103 @@
+import test_tabs { BrowserTab, css, open_tab, wait }
+import ./playing { aim_of, basket, news, notes, open_muted, pick_street, set_aim, throw }
+import ./town
+
+with test_tabs
+
+const picked_up = "Picked up where you left off."
+
+fn expect_afresh(tab: BrowserTab, number: town.StreetNumber) {
+  plan = town.street_at(number)
+  expect basket(tab) == plan.crop.map(heft => "{heft.name}") and news(tab) == plan.advice
+  expect tab.is_visible("Came home: 0 of 3") and tab.is_disabled("Undo")
+}
+
+fn stars_shown(tab: BrowserTab) -> Int { tab.count(css(".verdict .earned")) }
+
+test "a reload picks up the street, which can still earn three stars, and a win forgets it" {
+  tab = open_muted("/?street=1")
+  throw(tab, 30, 44)
+  set_aim(tab, 5, 50)
+  tab.reload()
+  expect notes(tab)[3] == "Has a medium" and basket(tab) == ["small"] and aim_of(tab) == "30 44"
+  expect news(tab) == "{picked_up} Gus threw the medium one on. Mabel kept it."
+  throw(tab, -30, 44)
+  expect stars_shown(tab) == 3 and news(tab) == "You threw the small one. Walt kept it."
+
+  tab.reload()
+  expect_afresh(tab, 1)
+  tab.click("Streets")
+  expect tab.name_of(css("a[href='/?street=1'] .stars")) == "3 of 3 stars"
+}
+
+test "Undo takes back throws from before a reload, and undoing them all forgets the street" {
+  tab = open_muted("/?street=1")
+  throw(tab, 30, 44)
+  throw(tab, 0, 30)
+  tab.reload()
+  expect tab.is_visible("Came home: 1 of 3") and aim_of(tab) == "0 30"
+  tab.click("Undo")
+  expect tab.is_visible("Came home: 0 of 3")
+  expect news(tab) == "Gus threw the medium one on. Mabel kept it."
+  tab.click("Undo")
+  expect basket(tab) == ["medium", "small"]
+  tab.reload()
+  expect_afresh(tab, 1)
+}
+
+test "only a throw on another street replaces the one that's remembered" {
+  tab = open_muted("/?street=1")
+  throw(tab, 30, 44)
+  pick_street(tab, "Marrow Mews")
+  expect_afresh(tab, 3)
+  for button in ["Hint", "Start over"] { tab.click(button) }
+  tab.back()
+  expect notes(tab)[3] == "Has a medium" and news(tab).starts_with(picked_up)
+
+  pick_street(tab, "Marrow Mews")
+  throw(tab, 30, 44)
+  pick_street(tab, "Welcome Lane")
+  expect_afresh(tab, 1)
+  pick_street(tab, "Marrow Mews")
+  expect basket(tab) == ["giant"]
+}
+
+test "a lost street comes back with its card, and Try again forgets it" {
+  tab = open_muted("/?street=1")
+  for _ in 0..3 { throw(tab, 0, 30) }
+  tab.reload()
+  expect tab.is_visible("It's zucchini for dinner")
+
+  // Hint is grayed out, so there's nothing new to say.
+  tab.press("h")
+  expect news(tab).starts_with(picked_up)
+  tab.click("Try again")
+  expect_afresh(tab, 1)
+  tab.reload()
+  expect_afresh(tab, 1)
+}
+
+test "a hint or an Undo still costs its star when you come back, before the last throw or after" {
+  (aid, is_before) = (each("Hint", "Undo"), each(true, false))
+  tab = open_muted("/?street=1")
+  if not is_before { throw(tab, 30, 44) }
+  if aid == "Undo" { throw(tab, 0, 30) }
+  tab.click(aid)
+  if is_before { throw(tab, 30, 44) }
+  tab.reload()
+  wait(3s)
+  expect news(tab).starts_with(picked_up) and tab.count(css(".golden-grass")) == 0
+  throw(tab, -30, 44)
+  expect tab.texts(css(".verdict .earned")) == ["Emptied the basket", "Nothing came home"]
+}
+
+test "neighbors remember what they've seen, and a street with no route left still says so" {
+  tab = open_muted("/?street=3")
+  tab.click("Zucchini 2, giant")
+  throw(tab, 25, 50)
+  seen = tab.texts(css(".plates .habit"))
+  tab.reload()
+  wait(3s)
+  expect seen.has("has seen it") and tab.texts(css(".plates .habit")) == seen
+  expect tab.is_visible("No route left")
+}
