@@ -55,7 +55,7 @@ view Page(street: Text = "") at "/" {
     } else if @made is some(code) {
       await arrival.open_link(code)
     } else {
-      router.replace("/?street={StreetNumber.of(progress.first_unfinished(1)) else 1}")
+      await arrival.open_bare_address()
     }
   }
 

@@ -1,22 +1,50 @@
-// Opening a made street from its address. Anyone can write one, so it has to be checked.
+// Opening a street from its address. Anyone can write a made street's, so that has to be checked.
 import router
+import ./design { Design }
+import ./half_played
 import ./link { Refusal }
+import ./progress
 import ./session
+import ./town { StreetNumber }
 import ./trial { Playable, Trial }
 import ./words
 
-// The editor has checked this one already.
-var just_made: Playable? = none
+// This one has been checked already, by the editor or for the bare address.
+var just_checked: Playable? = none
 
 pub fn play(playable: Playable) {
   if session.made == playable.design { return session.start_over() }
-  @just_made = playable
+  @just_checked = playable
   router.push(link.address(playable.design))
 }
 
 pub fn open_link(take code: Text) {
   made = link.read(code) catch refusal { return session.go_to(:refused(refusal)) }
-  if @just_made is some(known) and known.design == made { return session.go_to(:made(known)) }
+  playable = (await check(made)) else return session.go_to(:refused(:cannot_be_won))
+  session.go_to(:made(playable))
+}
+
+// The bare address leads to the remembered street, or else to the first that's unfinished.
+pub fn open_bare_address() {
+  if await remembered_address() is some(address) { return router.replace(address) }
+  router.replace("/?street={StreetNumber.of(progress.first_unfinished(1)) else 1}")
+}
+
+// Returns none if it's no street that can be played, so that nobody is sent to a refusal.
+fn remembered_address() -> Href? {
+  match (try half_played.read()).street {
+    :numbered(number) => "/?street={try StreetNumber.of(number)}"
+    :made(code) => {
+      made = link.read(code) catch _ { return none }
+      @just_checked = try await check(made)
+      link.address(made)
+    }
+  }
+}
+
+// Returns none if the street can't be won.
+fn check(take made: Design) -> Playable? {
+  if @just_checked is some(known) and known.design == made { return known }
   var trial = Trial(made.layout)
 
   // One step wins most streets, and those open with no wait.
@@ -27,8 +55,7 @@ pub fn open_link(take code: Text) {
     trial.step()
   }
 
-  playable = trial.playable(made.name) else return session.go_to(:refused(:cannot_be_won))
-  session.go_to(:made(playable))
+  trial.playable(made.name)
 }
 
 // This stands in for the street while its link is checked, and if it's refused.

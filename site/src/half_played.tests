@@ -1,6 +1,12 @@
 import test_tabs { BrowserTab, css, open_tab, wait }
-import ./playing { aim_of, basket, news, notes, open_muted, pick_street, set_aim, throw }
+import ./link
+import ./playing {
+  aim_of, await_street, basket, look_at_list, news, notes, open_made, open_muted, pick_street,
+  set_aim, street_name, throw,
+}
+import ./samples { twin_row }
 import ./town
+import ./design
 
 with test_tabs
 
@@ -100,4 +106,59 @@ test "neighbors remember what they've seen, and a street with no route left stil
   wait(3s)
   expect seen.has("has seen it") and tab.texts(css(".plates .habit")) == seen
   expect tab.is_visible("No route left")
+}
+
+fn open_bare() -> BrowserTab {
+  tab = open_tab("/")
+  await_street(tab)
+  tab
+}
+
+fn expect_only_the_giant_left(tab: BrowserTab) {
+  expect street_name(tab) == "3. Marrow Mews" and basket(tab) == ["giant"]
+  expect tab.has_text(css(".plates li", showing: "Lucia"), "Has a small")
+  expect news(tab).starts_with(picked_up) and not tab.is_visible("Skip")
+}
+
+test "a throw that you left in the air stands, and the bare address opens it until it's won" {
+  first = open_muted("/?street=3")
+  set_aim(first, 30, 44)
+  first.click("Throw")
+  expect first.is_visible("Skip")
+  first.reload()
+  expect_only_the_giant_left(first)
+  first.close()
+
+  tab = open_bare()
+  expect_only_the_giant_left(tab)
+  expect tab.address() == "/?street=3"
+  throw(tab, 30, 59)
+  expect news(tab).ends_with("Gus kept it.")
+  tab.visit("/")
+  expect street_name(tab) == "1. Welcome Lane"
+}
+
+test "the bare address opens a link's street, which doesn't join My streets" {
+  tab = open_muted(
+    "/?made=1.5465737420526f77.walt-small.you.hank-trampoline-middle.mabel-giant.end"
+  )
+  await_street(tab)
+  throw(tab, -30, 44)
+  tab.visit("/")
+  await_street(tab)
+  expect street_name(tab) == "Test Row" and notes(tab)[0] == "Has a small"
+  expect look_at_list(tab) == []
+  throw(tab, 30, 59)
+  expect stars_shown(tab) == 3
+}
+
+test "a made street under another name is another street" {
+  tab = open_made(twin_row)
+  throw(tab, 31, 60)
+  tab.visit("{link.address(design.Design { ..twin_row, name: "Other Row" })}")
+  await_street(tab)
+  expect basket(tab) == ["medium", "medium"]
+  tab.visit("/")
+  await_street(tab)
+  expect street_name(tab) == "Twin Row" and basket(tab) == ["medium"]
 }
