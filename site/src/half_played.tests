@@ -1,10 +1,10 @@
-import test_tabs { BrowserTab, css, open_tab, wait }
+import test_tabs { BrowserTab, css, open_tab, role, wait }
 import ./link
 import ./playing {
-  aim_of, await_street, basket, look_at_list, news, notes, open_made, open_muted, pick_street,
-  set_aim, street_name, throw,
+  aim_of, await_street, basket, everything_saved, look_at_list, news, notes, open_made, open_muted,
+  pick_street, set_aim, store_street, street_name, throw,
 }
-import ./samples { twin_row }
+import ./samples { fenced_row, test_row, twin_row }
 import ./town
 import ./design
 
@@ -161,4 +161,130 @@ test "a made street under another name is another street" {
   tab.visit("/")
   await_street(tab)
   expect street_name(tab) == "Twin Row" and basket(tab) == ["medium"]
+}
+
+test "the last tab to throw is remembered, and the other's screen stays as it was" {
+  (first, second) = (open_muted("/?street=1"), open_tab("/?street=3"))
+  throw(first, 30, 44)
+  throw(second, 30, 44)
+  expect notes(first)[3] == "Has a medium" and basket(first) == ["small"]
+  expect_only_the_giant_left(open_bare())
+
+  for button in ["Hint", "Undo", "Start over"] { first.click(button) }
+  third = open_bare()
+  expect_only_the_giant_left(third)
+  throw(third, 30, 59)
+  expect stars_shown(third) == 3 and basket(second) == ["giant"]
+}
+
+test "a throw that wins one street replaces another tab's street, and leaves none" {
+  (first, second) = (open_muted("/?street=1"), open_tab("/?street=3"))
+  throw(first, 30, 44)
+  throw(second, 30, 44)
+  throw(first, -30, 44)
+  expect street_name(open_bare()) == "2. Hand-Me-Down Road"
+}
+
+test "a tab that's behind on the same street doesn't take back the other's throws" {
+  behind = open_muted("/?street=1")
+  throw(behind, 30, 44)
+  ahead = open_bare()
+  throw(ahead, 0, 30)
+  behind.click(each("Hint", "Undo", "Start over"))
+  expect behind.is_visible("Came home: 0 of 3")
+  ahead.reload()
+  expect basket(ahead) == ["small"] and ahead.is_visible("Came home: 1 of 3")
+}
+
+test "a hint in a tab that's behind costs its star when that tab comes back to the other's game" {
+  behind = open_muted("/?street=1")
+  ahead = open_tab("/?street=1")
+  throw(ahead, 30, 44)
+  behind.click("Hint")
+  if each(false, true) { throw(ahead, 0, 30) }
+  behind.reload()
+  throw(behind, -30, 44)
+  expect behind.is_visible("Not a zucchini left!")
+  expect not behind.texts(css(".verdict .earned")).has("No undo or hints")
+}
+
+// The form in which a game is saved. Each throw is a zucchini's number, an angle and a strength.
+fn saved_game(street: Str, throws: [(Int, Int, Int)]) -> Text {
+  each_throw = throws.map(((number, angle, strength)) => {
+    "\{\"number\":{number},\"aim\":\{\"angle\":{angle},\"strength\":{strength}}}"
+  })
+
+  "\{\"street\":{street},\"throws\":[{each_throw.join(",")}],\"was_hinted\":true,\"was_undone\":false}"
+}
+
+const first_street = `{"numbered":1}`
+
+fn made_street(code: Str) -> Text { "\{\"made\":\"{code}\"}" }
+
+test "a game that was saved on another day is picked up" {
+  tab = open_muted("/?street=3")
+  tab.store(:local, "half_played", saved_game(first_street, [(0, 30, 44), (1, 0, 30)]))
+  tab.visit("/")
+  expect street_name(tab) == "1. Welcome Lane" and basket(tab) == ["small"]
+  expect tab.is_visible("Came home: 1 of 3")
+}
+
+test "a game that can't be read opens afresh, with no message, and leaves no trace in the next" {
+  set_time_limit(120s)
+  damaged = each(
+    "",
+    "null",
+    saved_game(first_street, [(0, 30, 44)])[..40].text(),
+    saved_game(first_street, []),
+    saved_game(first_street, [(2, 30, 44)]),
+    saved_game(first_street, [(0, 99, 44)]),
+    saved_game(first_street, [(0, 30, 61)]),
+    saved_game(first_street, [(0, 30, 44), (0, 30, 44)]),
+    saved_game(first_street, [(0, 30, 44), (1, -30, 44)]),
+    saved_game(`{"numbered":61}`, [(0, 30, 44)]),
+    saved_game(made_street("1.41.walt-small"), [(0, -30, 44)]),
+    saved_game(made_street(link.write(fenced_row)), [(0, -30, 44)]),
+  )
+
+  tab = open_muted("/?street=3")
+  tab.store(:local, "half_played", damaged)
+  tab.visit(each("/", "/?street=1"))
+  await_street(tab)
+  expect_afresh(tab, 1)
+  expect tab.texts(role(:alert)).all(text => text.is_blank())
+  expect tab.stored(:local, "progress") is none
+
+  throw(tab, 30, 44)
+  tab.reload()
+  throw(tab, -30, 44)
+  expect stars_shown(tab) == 3
+}
+
+test "if the browser won't save, the game plays on, and no older one is picked up in its place" {
+  tab = open_muted("/?street=1")
+  throw(tab, 30, 44)
+  tab.set_storage_full(true)
+  throw(tab, 0, 30)
+  expect tab.is_visible("Came home: 1 of 3") and basket(tab) == ["small"]
+  expect tab.texts(role(:alert)).all(text => text.is_blank())
+  tab.click("Undo")
+  expect tab.is_visible("Came home: 0 of 3")
+  tab.reload()
+  expect_afresh(tab, 1)
+}
+
+test "remembering and forgetting a game leave the stars and My streets as they were" {
+  tab = open_made(test_row)
+  store_street(tab, test_row, 1)
+  tab.store(:local, "progress", `{"best":{"1":2}}`)
+  tab.store(:local, "layout_progress", `{"best":{"walt-small.you.gus.mabel-medium":1}}`)
+  before = everything_saved(tab)
+  throw(tab, -30, 44)
+  tab.visit("/?street=1")
+  throw(tab, 30, 44)
+  tab.click("Hint")
+  tab.reload()
+  expect everything_saved(tab).filter(((name, _)) => name != key) == before
+  tab.click(each("Undo", "Start over"))
+  expect everything_saved(tab) == before
 }

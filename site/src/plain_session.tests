@@ -1,14 +1,15 @@
-// Compares the page with a plain record of the throws that stand, whatever keys are pressed.
+// Compares the page with a plain record of the throws that stand, whatever keys are pressed and
+// whenever it's reloaded.
 import test_tabs { BrowserTab, css }
 import ./game { Game }
 import ./neighbors { Aim }
-import ./playing { aim_of, basket, open_muted, set_aim }
+import ./playing { aim_of, basket, news, open_muted, set_aim }
 import ./routes { Reach }
 import ./street { Street }
 import ./town
 
 // Random aims would seldom win, so `throw_well` aims for a delivery if there is one.
-type Step = throw_well | throw_weakly | throw_far | skip | next | hint | undo | start_over
+type Step = throw_well | throw_weakly | throw_far | skip | next | hint | undo | start_over | reload
 
 data Model {
   plan: Street,
@@ -17,6 +18,7 @@ data Model {
   is_in_the_air: Bool = false,
   was_hinted: Bool = false,
   was_undone: Bool = false,
+  is_just_picked_up: Bool = false,
   best_stars: Int = 0,
 }
 
@@ -48,13 +50,17 @@ fn Model.throw(edit self, tab: BrowserTab, aim: Aim) {
   tab.press("t")
   if not @can_throw() { return }
   @throws.push((@in_hand, aim))
-  @is_in_the_air = true
+  (@is_in_the_air, @is_just_picked_up) = (true, false)
   @best_stars = max(@best_stars, @stars())
 }
 
 fn Model.skip(edit self, tab: BrowserTab) {
   if not @is_in_the_air { return }
   tab.click("Skip")
+  @end_trip()
+}
+
+fn Model.end_trip(edit self) {
   @is_in_the_air = false
   left = @game().basket()
   if not left.has(@in_hand) { @in_hand = left.first() else 0 }
@@ -79,13 +85,14 @@ fn Model.perform(edit self, tab: BrowserTab, step: Step) {
     }
     :hint => {
       tab.press("h")
-      if @can_throw() { @was_hinted = true }
+      if @can_throw() { (@was_hinted, @is_just_picked_up) = (true, false) }
     }
     :undo => {
       tab.press("u")
       if not @can_undo() { return }
       (number, aim) = @throws.pop() else panic("there's a throw to undo")
       (@in_hand, @is_in_the_air, @was_undone) = (number, false, true)
+      @is_just_picked_up = false
       expect aim_of(tab) == "{aim.angle} {aim.strength}"
     }
     :start_over => {
@@ -96,6 +103,17 @@ fn Model.perform(edit self, tab: BrowserTab, step: Step) {
       // Both of the streets that are tried open with this aim.
       expect aim_of(tab) == if has_won { "30 44" } else { aim_before }
     }
+    :reload => {
+      tab.reload()
+      if @throws.last() is some((number, aim)) and @game().standing() != :won {
+        expect aim_of(tab) == "{aim.angle} {aim.strength}"
+        (@in_hand, @is_just_picked_up) = (number, true)
+        @end_trip()
+      } else {
+        expect aim_of(tab) == "30 44"
+        self = Model { plan: @plan, best_stars: @best_stars }
+      }
+    }
   }
 }
 
@@ -105,6 +123,7 @@ fn Model.expect_shown(self, tab: BrowserTab, street_number: Int) {
   expect basket(tab) == left.map(number => "{@plan.crop[number].name}")
   expect tab.count(css(".street .zucchini")) == @plan.crop.size
   expect tab.is_visible("Came home: {game.homecomings()} of 3")
+  expect news(tab).starts_with("Picked up where you left off.") == @is_just_picked_up
   expect tab.is_disabled("Throw") == not @can_throw()
   expect tab.is_disabled("Undo") == not @can_undo()
   expect tab.count(css(".verdict .earned")) == if @is_in_the_air { 0 } else { @stars() }
