@@ -288,3 +288,9 @@ test "remembering and forgetting a game leave the stars and My streets as they w
   tab.click(each("Undo", "Start over"))
   expect everything_saved(tab) == before
 }
+
+test "How to play says which street is remembered" {
+  tab = open_muted("/")
+  tab.click("How to play")
+  expect tab.has_text(css("dialog"), "Only the last street that you threw on is remembered")
+}

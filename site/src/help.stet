@@ -50,6 +50,11 @@ pub view Help(on.close) {
           "Start over doesn't give back the star that a hint costs, though it forgives an Undo."
         </p>
         <p>
+          "Leave a street half played, and you'll "
+          <b>"pick up where you left off, "</b>
+          "with any hint or Undo still counted. Only the last street that you threw on is remembered, until you win it, start it over or undo every throw."
+        </p>
+        <p>
           "To set a friend a puzzle, press Streets and then "
           <b>"Make a street."</b>
           " The editor says whether it can be won. Save and play, and then Copy link to send it."
