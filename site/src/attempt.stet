@@ -35,6 +35,12 @@ pub type Attempt {
       and before.basket().has(@game.turns[i].number)
   }
 
+  // Each game follows from the one before by its throw alone, so the throws are all that's saved.
+  claim @game_after(0) == Game(@game.street)
+  claim every i, before in @earlier {
+    @game_after(i + 1) == before.after(@game.turns[i].number, @game.turns[i].trip.legs[0].aim)
+  }
+
   // The trip that's played back moves no other zucchini.
   claim if @is_playing_back {
     every number, zucchini in @game.crop {
@@ -64,6 +70,11 @@ pub type Attempt {
     }
   }
 
+// The game as it was after this many of its throws.
+spec fn Attempt.game_after(self, count: Int) -> Game {
+  if count < @earlier.size { @earlier[count] } else { @game }
+}
+
 pub fn Attempt.new(take plan: Street) -> Attempt {
   claim result.game.street == plan and result.game.turns.is_empty()
   claim not result.is_playing_back and not result.was_hinted and not result.was_undone
@@ -73,8 +84,33 @@ pub fn Attempt.new(take plan: Street) -> Attempt {
 
 // Carries on from these throws, by making them again. Returns none if the game refuses one.
 pub fn pick_up(plan: Street, throws: [Throw], was_hinted: Bool, was_undone: Bool) -> Attempt? {
+  // No throw is lost or made twice, and no help is forgotten.
+  claim if result is some(found) {
+    found.game.street == plan
+      and found.game.throws() == throws
+      and found.was_hinted == was_hinted
+      and found.was_undone == was_undone
+      and not found.is_playing_back
+  }
+
+  // Any attempt's throws give that very game, and all that Undo would have brought back.
+  claim every left: Attempt {
+    if left.game.street == plan and left.game.throws() == throws {
+      result is some(found) and found.game == left.game and found.earlier == left.earlier
+    }
+  }
+
   var attempt = Attempt { game: Game(plan), was_hinted, was_undone }
-  for throw in throws {
+  for done, throw in throws {
+    invariant attempt.game.street == plan and attempt.game.throws() == throws[..done]
+    invariant attempt.was_hinted == was_hinted and attempt.was_undone == was_undone
+    invariant not attempt.is_playing_back
+    invariant every left: Attempt {
+      if left.game.street == plan and left.game.throws() == throws {
+        attempt.game == left.game_after(done) and attempt.earlier == left.earlier[..done]
+      }
+    }
+
     attempt.choose(throw.number)
     if attempt.chosen != throw.number or not attempt.throw(throw.aim) { return none }
     attempt.finish_trip()
@@ -97,6 +133,10 @@ pub fn Attempt.can_undo(self) -> Bool {
     and every number, zucchini in @game.crop { number == @chosen or zucchini.keeper is not none }
   claim result
     == (not @game.turns.is_empty() and @game.standing() != :won and not is_last_on_its_trip)
+
+  prove if @basket().first() is some(number) {
+    @basket().has(number) and @shown().basket().has(number) and @game.basket().has(number)
+  }
 
   not @earlier.is_empty() and not @basket().is_empty()
 }

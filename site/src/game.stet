@@ -37,6 +37,9 @@ pub type Game {
     every j, other in @crop { i == j or one.keeper is none or one.keeper != other.keeper }
   }
 
+  // Every trip begins with a throw.
+  claim every turn in @turns { turn.trip.legs.size > 0 }
+
   // A zucchini is with a neighbor just if one of its trips ended there.
   claim every turn in @turns { 0 <= turn.number < @crop.size }
   claim every number, zucchini in @crop {
@@ -92,6 +95,11 @@ pub fn Game.basket(self) -> List<Int> {
 }
 
 pub fn Game.throws(self) -> List<Throw> {
+  claim result.size == @turns.size
+  claim every i, turn in @turns {
+    result[i].number == turn.number and result[i].aim == turn.trip.legs[0].aim
+  }
+
   @turns.map(turn => Throw { number: turn.number, aim: turn.trip.legs[0].aim })
 }
 
