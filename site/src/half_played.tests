@@ -4,7 +4,7 @@ import ./playing {
   aim_of, await_street, basket, everything_saved, look_at_list, news, notes, open_made, open_muted,
   pick_street, set_aim, store_street, street_name, throw,
 }
-import ./samples { fenced_row, test_row, twin_row }
+import ./samples { fenced_row, giant_row, test_row, twin_row }
 import ./town
 import ./design
 
@@ -293,4 +293,18 @@ test "How to play says which street is remembered" {
   tab = open_muted("/")
   tab.click("How to play")
   expect tab.has_text(css("dialog"), "Only the last street that you threw on is remembered")
+}
+
+test "the longest game that there can be is picked up, and undone to its start" {
+  set_time_limit(120s)
+  tab = open_made(giant_row)
+  for _ in 0..4 { throw(tab, 30, 44) }
+  for _ in 0..3 { throw(tab, 0, 25) }
+  left = notes(tab)
+  tab.visit("/")
+  await_street(tab)
+  expect notes(tab) == left and basket(tab) == ["giant"]
+  expect tab.is_visible("It's zucchini for dinner")
+  for _ in 0..7 { tab.click("Undo") }
+  expect basket(tab).size == 5 and tab.is_disabled("Undo") and tab.stored(:local, key) is none
 }
