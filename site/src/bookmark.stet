@@ -96,5 +96,8 @@ pub fn comes_back_the_same(saved: Bookmark?, street: StreetId, left: Attempt) ->
   mark = after(saved, street, :threw, left) else return false
   read_back = json.try_decode<Bookmark>(json.encode(mark)) else return false
   found = read_back.pick_up(left.game.street) else return false
-  found.game == left.game and found.earlier == left.earlier
+  found.game == left.game
+    and found.earlier == left.earlier
+    and found.was_undone == left.was_undone
+    and (found.was_hinted or not left.was_hinted)
 }
