@@ -79,8 +79,10 @@ SPEC.md is the brief, and these add to it. Eight must always hold:
   that names no street.
 - **With two tabs, the last to throw is remembered,** and neither changes the game on the other's screen.
   Undo and Start over only change what's remembered in a tab that has that very game, with the same
-  throws. A hint on the remembered street counts against the remembered game, whichever tab asked for it.
-- **A remembered game that can't be read** opens afresh, with no message.
+  throws. A hint counts against the remembered game, whichever tab asked for it, if that street was the
+  remembered one at the time.
+- **If the remembered game can't be read,** the street opens afresh, with no message. If it names no street
+  that can be played, the bare address opens the first that's unfinished.
 - **If the browser won't save, the game still plays,** and nothing is remembered. An older game isn't kept
   in its place, since that would lack a throw.
 - **A browser that crashes or is killed outright** may not have written its last minute to disk. That goes
@@ -201,9 +203,21 @@ An attempt at a street, and its stars (attempt.stet, stars.stet and progress.ste
 - Asking for a hint leaves the same one in your hand.
 - The rule for saving a win keeps the better of the old and new stars for that street, and changes no
   other's. The two functions that save stars, for the 60 and for made streets, always call that rule.
-  The compiler checks that only they, My streets and the Mute button write to the browser's storage,
-  and My streets is proved to write only its own keys. That the others do nothing else to your stars,
-  and that a made street's win goes to the second function, are only tested.
+  The compiler checks that only they, My streets, the half-played street and the Mute button write to
+  the browser's storage, and My streets is proved to write only its own keys. That the other writers do
+  nothing else to your stars, and that a made street's win goes to the second function, are only tested.
+
+Picking up where you left off (attempt.stet, bookmark.stet and half_played.stet):
+
+- What's saved of a half-played game reads back, and gives exactly that game, with all that Undo would have
+  brought back. No throw is lost or made twice, and a hint or an Undo still counts. A game that's won or
+  has no throws is never picked up.
+- After a throw, the rule for what to remember gives that game, or none if it's won. Undo and Start over
+  change only the game that they were made in, and forget it once no throw stands. Nothing else loses a
+  remembered throw. A hint on the remembered street counts for as long as that street is remembered.
+- Remembering or forgetting a game writes only its own key, `half_played`, so never stars or My streets.
+- That the page applies the rule after each move, picks up on the right street, and copes with a browser
+  that won't save, is only tested.
 
 Made streets (design, trial, link, shelf and my_streets, with proofs/):
 
@@ -263,15 +277,16 @@ say nothing of a call that panics, as one would on a street that had no yard of 
   1191 pixels, and the editor has none at every twentieth. In four sizes of window, the list opens with
   your street in view, and keeps Close and the total there as it scrolls.
 - **All that the page shows and does,** including the playback, the keys, touch, which stars it saves,
-  and that the picture has each zucchini once. Generated key presses are compared with a plain record
-  of the throws. The sounds are played in tests, but nothing listens to them.
+  and that the picture has each zucchini once. Generated key presses and reloads are compared with a
+  plain record of the throws. The seven cases of the ticket on half-played streets are tests. The
+  sounds are played in tests, but nothing listens to them.
 
 Tests of the rules run as native code, and the page runs as JavaScript. After a change to the
 flights, also run `stet test --js site/src/town.tests site/src/outlook.tests`.
 
 ### Checked as it runs
 
-Saved stars and saved streets are checked as they're read.
+Saved stars, saved streets and the remembered game are checked as they're read.
 
 ## The code
 
@@ -283,10 +298,11 @@ It's all in site/src.
 | vector, obstacles, flight, aiming | How a zucchini is aimed, and how it flies |
 | routes, outlook | The search behind hints, and the binoculars' one throw ahead |
 | design, trial, link, shelf, draft | A made street: its limits, whether it can be won, its link, its place in the list, and its edits |
+| bookmark | What's remembered of a half-played street, and when it's replaced or forgotten |
 | proofs/ | Why the searches may skip most throws, and why a link reads back |
 | town, handmade, outskirts | The streets |
 | script, cast, words | How a trip is played back and told |
-| session, hints, progress, my_streets | The page's state |
+| session, hints, progress, my_streets, half_played | The page's state |
 | app, stage, actors, peek, plates, controls, news, verdict, street_list, help, keys, sound | The views and the input |
 | editor, yard_fields, arrival, sharing | The views for making a street, opening its link and sending it |
 | art/ | The drawings |
@@ -303,3 +319,5 @@ The page uses Stet's look, icons, dialog, shortcuts, toasts and extra/sortable. 
   best on a phone.
 - `storage.records` for My streets, since it only learns later that a save failed. A key for each street
   keeps tabs apart just as well.
+- `storage.slot` for the half-played street, since it keeps the old value when a save fails, and that game
+  has to go.
