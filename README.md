@@ -172,6 +172,9 @@ left to right, which is these words in this order, joined by `-`:
 
 ### Proved
 
+The proofs are about the rules, and stop at the page. What the page draws, when it uses a rule and what it
+passes to one are only tested. Nor do they cover a crash, as there would be on a street with no yard of yours.
+
 The game, for every street and every throw (street.stet, trip.stet and game.stet):
 
 - Your throw leaves your own yard as you aimed it, and every throw stops where its flight on that
@@ -188,7 +191,7 @@ The game, for every street and every throw (street.stet, trip.stet and game.stet
 - A street is won just when the basket is empty, and is otherwise lost once three throws have come
   home. After that, no throw is accepted. Until then, any that's in the basket can be thrown.
 
-An attempt at a street, and its stars (attempt.stet, stars.stet and progress.stet):
+Playing a street in one tab, and its stars (attempt.stet, stars.stet and progress.stet):
 
 - Whenever you can throw, the one in your hand is in the basket, and it's the one that's thrown.
 - Undo gives back exactly the game before the last throw, however many are undone, with that
@@ -196,64 +199,60 @@ An attempt at a street, and its stars (attempt.stet, stars.stet and progress.ste
   is on its trip, and at no other time. During a trip, that never depends on how you aimed.
 - The first star is earned just when the basket is empty. The second also needs that no throw came
   home, and the third that no hint or Undo counts against you.
-- Once you've had a hint, the next win can't earn the third star, however often you start over.
-  Starting over forgives an Undo and takes the hint off the street. After a win, and only then, it clears
-  the hint's cost and gives the opening aim. That the page uses that aim, and when it opens a street
-  afresh, are only tested.
+- Once you've had a hint, the next win can't earn the third star, however often you start over. That's
+  proved for as long as the street stays open. Opening it afresh, as by Start over and a reload, clears the hint.
+- Starting over forgives an Undo and takes the golden grass away. After a win, and only then, it also clears
+  the hint's cost and gives the opening aim.
 - Asking for a hint leaves the same one in your hand.
-- The rule for saving a win keeps the better of the old and new stars for that street, and changes no
-  other's. The two functions that save stars, for the 60 and for made streets, always call that rule.
-  The compiler checks that only they, My streets, the half-played street and the Mute button write to
-  the browser's storage, and My streets is proved to write only its own keys. That the other writers do
-  nothing else to your stars, and that a made street's win goes to the second function, are only tested.
+- Saving a win uses a rule that keeps the better of that street's old and new stars, and changes no other's.
+  That saving does nothing more, and that a made street's win stays apart from the 60, are only tested.
+- Nothing writes to the browser's storage but a win, My streets, the half-played street and the Mute button.
+  My streets never writes over your stars. That Mute doesn't is only tested.
 
 Picking up where you left off (attempt.stet, bookmark.stet and half_played.stet):
 
-- What's saved of a half-played game reads back, and gives exactly that game, with all that Undo would have
-  brought back. No throw is lost or made twice, and a hint or an Undo still counts. A game that's won or
-  has no throws is never picked up.
-- After a throw, the rule for what to remember gives that game, or none if it's won. Undo and Start over
-  change only the game that they were made in, and forget it once no throw stands. Nothing else loses a
-  remembered throw. A hint on the remembered street counts for as long as that street is remembered.
-- Remembering or forgetting a game writes only its own key, `half_played`, so never stars or My streets.
-- That the page applies the rule after each move, picks up on the right street, and copes with a browser
-  that won't save, is only tested.
+- A saved game reads back as exactly the game that you left, and Undo can take back every throw. None is
+  lost or made twice, and a hint or an Undo still counts. A game that's won or has no throws is never picked up.
+- After a throw, the game to remember is the one that you threw in, or none if it's won. It replaces any
+  other, even a longer game of the same street.
+- Undo and Start over change the remembered game only if they were pressed in that very game, and forget it
+  once no throw stands. No other move loses a remembered throw, though a save that fails drops them all.
+- A hint on the remembered street stays in the saved game for as long as that street is remembered, so it
+  costs the star whenever that game is picked up. But another tab that already has the game open can still
+  earn three (bug 2 in REVIEWS.md).
+- Remembering or forgetting a game never writes over your stars or My streets.
+- It isn't proved that the page saves after each move, or reads the saved game whenever you come back. Those
+  are only tested, and Back can still show an older game and lose throws (bug 1 in REVIEWS.md).
 
 Made streets (design, trial, link, shelf and my_streets, with proofs/):
 
 - A street passes the check of its limits just when it keeps them. Its yards, wishes and basket are
   those of its layout, in order. Where its things and tall fences stand is only tested.
-- A made street can be saved or opened only as a `Playable`. Each of those keeps the limits, and holds a
-  game that won that very street, by throws that you're able to make. That the page then plays that
-  street is only tested.
-- When the check gives up, no throw of yours fills a wish that it names, in any game where those are all
-  still unfilled. So no order of throws does. That the check ends, and that it names at least one wish
-  when it gives up, are only tested.
+- A made street can be saved or opened only if it keeps the limits, and the check has won that very street,
+  by throws that you're able to make.
+- When the check says that some wishes can't be filled, no order of throws fills any of them. That it always
+  comes to an answer, and names at least one wish when it refuses a street, are only tested.
 - The code in a link reads back as exactly the street that it was written from, name and all. No code
   that breaks the limits is accepted. That the browser carries the code unchanged, that one that's cut
   short is refused as such, and that the form is the one above, are only tested.
-- The rule for a street's place in My streets refuses it just when it would be a 41st. An edit keeps its
-  place, and a new one goes above the rest. Saving removes no street but the one that was edited, and
-  that only once the new one is saved. Reading them back from storage is only tested.
+- My streets has room for exactly 40. An edit keeps its place, even in a full list, and a new one goes above
+  the rest. Saving removes no street but the one that was edited, and that only once the new one is saved.
+  Reading them back from storage is only tested.
 
 The binoculars and the hints, in part (outlook.stet, routes.stet and proofs/routes.stet):
 
 - At any stop of a trip, the binoculars show what really happens next, provided that they know how
   high it lies there. That they do is only tested. They look at one stop alone, so they don't warn
   of a neighbor who had it earlier on that same trip.
-- At each angle that it tries, the search lists every spot that you can hit, with an aim of yours
+- At each angle that it tries, the search for a hint lists every spot that you can hit, with an aim of yours
   that hits it. Only that spot matters to the rest of the trip.
-- A throw that comes home makes no new delivery possible. Until one has come home, a delivery leaves
-  every delivery to someone else possible, with any zucchini of that size that's left. Both are about
-  one throw. That the search puts them together into the right answer for a whole street is only
-  tested.
+- A throw that comes home opens no new route to a wish. Until one has come home, filling a wish closes no
+  route to another. Both are proved for one throw at a time. That the hints and "No route left" are right
+  for a whole street is only tested.
 
-Finding a street's name and faces for the list works out no throw (town.stet). That they're the right
-ones is only tested. How long the list takes to draw was measured by hand, at 60 to 80 ms, with or without
-40 made streets.
-
-The proofs stop at the page: they don't cover what it draws, or what it passes to these rules. They
-say nothing of a call that panics, as one would on a street that had no yard of yours.
+The list doesn't have to work out any throw to find a street's name and faces (town.stet). That they're the
+right ones is only tested. How long the list takes to draw was measured by hand, at 60 to 80 ms, with or
+without 40 made streets.
 
 ### Only tested
 
