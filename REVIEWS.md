@@ -65,3 +65,56 @@ README.md allows each of these, and I saw each happen.
   the street, and came to rest by itself on a spot that the binoculars know.
 
 I didn't try another browser, or a real phone.
+
+## 2027-01-09, second review, of 774db9c
+
+I looked where the first didn't: the editor, links, phones, and real mouse, touch and key input, all on the
+built site in Chromium. I found one small bug. The code hasn't changed, so bugs 1 and 2 are still open.
+
+### Bugs
+
+**3. After Back, "This street's link" shows the link of the street that you left.** It takes a browser that
+won't copy, so I denied Chromium's clipboard permission.
+
+- **Input:** Open `/?made=1.416c706861.walt-small.you.gus.mabel-medium.end`, which is Alpha. Press Streets
+  and Make a street, name it Beta, have Walt wish for a giant, and press Save and play. Press Copy link,
+  which shows the address in a dialog. With that open, press the browser's Back.
+- **Right answer:** The dialog closes, or shows Alpha's address. It must hold that "a link gives your friend
+  exactly your street".
+- **What it did:** The page is on Alpha, and the dialog stays open as "This street's link", with Beta's
+  address. In another browser that opened Beta. Closing it and pressing Copy link again gives Alpha's.
+
+### For the owner to decide
+
+I saw each of these happen.
+
+- **Hint can cost a star and show nothing.** On street 3, throw the giant at 25, 50, which leaves "No route
+  left". Hint isn't grayed out, and pressing it changes nothing on the screen. Press Try again, and throw
+  the small one at 30, 44 and the giant at 30, 59. That saves two stars, and three without the press.
+  README.md allows it, but that's just when a stuck player would press Hint.
+- **The editor's work is lost without a question,** by one Escape or by a reload. The last ticket notes that
+  switching apps on a phone can cause a reload.
+- **A whole link is refused if punctuation sticks to its end,** as it can in a message. With `)`, `,`, `!` or
+  `%20` after `.end`, the page says that it's cut short and to "ask for the whole of it", which won't help.
+  With a period, it says that it breaks the limits.
+- **On a phone that's held sideways, Throw and the street don't fit together.** At 667 by 375, scrolling to
+  Throw leaves only the street's bottom 35 pixels in view, so most of the trip plays out of sight.
+- **`/index.html` says "There's nothing at this address."** on a plain file server.
+
+### Tried, with nothing wrong
+
+- 155 streets made by 18 random steps each in the editor, in a laptop's window and a phone's. The 117 that it
+  passed had the right link, and were won from it by following the hints. Of the other 38, 37 were
+  refused as links too. In the last, my script tapped just as it scrolled, and so missed a button.
+- The editor's answer on 400 more generated streets, against the plain search. Where they can be won, I also
+  compared the hints and "No route left", through one game, and in every position if there were up to three
+  wishes. 47 tests of the rules and links pass as JavaScript too.
+- Escape while moving a yard or in an open menu, and Back in the editor or in Delete's question.
+- Double clicks and taps on Remove, Cancel and Save and play, Enter held on Throw and Undo, the keys with a
+  slider focused, and a throw in the middle of a drag.
+- Names with a byte order mark, half a surrogate pair, a direction override or 30 flags. A copied link pastes
+  back the same, and one with `&fbclid=x` after it opens.
+- A win with full storage, which says that it couldn't be saved.
+- A processor that's six times slower, on four streets. Hints took up to 1.5 seconds, and refusing a link 2.4.
+
+I didn't try another browser, a real phone or a screen reader, and didn't listen to the sounds.
