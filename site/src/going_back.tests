@@ -1,0 +1,97 @@
+// Back and Forward, in a browser that keeps the pages that you've left and shows them again.
+import test_tabs { BrowserTab, css, open_tab }
+import ./playing { basket, news, notes, open_muted, pick_street, set_aim, street_name, throw }
+
+with test_tabs
+
+const picked_up = "Picked up where you left off."
+
+// The simulated browser loads a page again on Back, as a real one seldom does. Asking about the
+// layout moves the test to Chromium, which has a back/forward cache.
+fn open_in_chromium(address: Str) -> BrowserTab {
+  tab = open_muted(address)
+  expect tab.bounding_box(css("main")).width > 0.0
+  tab
+}
+
+fn stars_shown(tab: BrowserTab) -> List<Text> { tab.texts(css(".verdict .earned")) }
+
+test "Back has the throw that was made after the address was entered again" {
+  set_time_limit(120s)
+  tab = open_in_chromium("/")
+  tab.visit("/")
+  throw(tab, 30, 44)
+  tab.back()
+  expect notes(tab)[3] == "Has a medium" and basket(tab) == ["small"]
+  expect news(tab).starts_with(picked_up)
+  throw(tab, 0, 30)
+  tab.reload()
+  expect notes(tab)[3] == "Has a medium" and tab.is_visible("Came home: 1 of 3")
+}
+
+test "Back doesn't give back the star of a hint, or of a throw that came home" {
+  set_time_limit(120s)
+  is_hinted = each(true, false)
+  tab = open_in_chromium("/?street=1")
+  throw(tab, 30, 44)
+  tab.visit("/")
+  if is_hinted { tab.click("Hint") } else { throw(tab, 0, 30) }
+  tab.back()
+  throw(tab, -30, 44)
+  expect stars_shown(tab)
+    == ["Emptied the basket", if is_hinted { "Nothing came home" } else { "No undo or hints" }]
+  expect tab.stored(:local, "progress") == `{"best":{"1":2}}`
+}
+
+test "Back doesn't bring up a game that was started over" {
+  set_time_limit(120s)
+  tab = open_in_chromium("/?street=1")
+  throw(tab, 30, 44)
+  tab.visit("/")
+  tab.click("Start over")
+  tab.back()
+  expect basket(tab) == ["medium", "small"] and tab.is_disabled("Undo")
+}
+
+test "Back opens a street afresh after a throw on another, and Forward picks that one up" {
+  set_time_limit(120s)
+  tab = open_in_chromium("/?street=1")
+  throw(tab, 30, 44)
+  tab.visit("/?street=3")
+  throw(tab, 30, 44)
+  tab.back()
+  expect street_name(tab) == "1. Welcome Lane" and basket(tab) == ["medium", "small"]
+  tab.forward()
+  expect street_name(tab) == "3. Marrow Mews" and basket(tab) == ["giant"]
+}
+
+test "a trip that you left has ended when you go Back" {
+  set_time_limit(120s)
+  tab = open_in_chromium("/?street=1")
+  tab.click("Throw")
+  expect news(tab) == "There it goes…"
+  tab.visit("/?street=3")
+  tab.back()
+  expect news(tab).starts_with(picked_up) and not tab.is_visible("Skip")
+  expect notes(tab)[3] == "Has a medium"
+}
+
+test "Back from one address of a street to another has what another tab threw" {
+  tab = open_muted("/?street=1&from=chat")
+  pick_street(tab, "Welcome Lane")
+  throw(open_tab("/?street=1"), 30, 44)
+  tab.back()
+  expect basket(tab) == ["small"] and news(tab).starts_with(picked_up)
+}
+
+test "switching to another tab and back changes nothing on the screen" {
+  set_time_limit(120s)
+  tab = open_in_chromium("/?street=1")
+  throw(tab, 30, 44)
+  set_aim(tab, 5, 50)
+  before = tab.screen()
+  tab.hide()
+  throw(open_tab("/?street=1"), 0, 30)
+  tab.show()
+  expect tab.screen() == before
+}
