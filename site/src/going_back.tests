@@ -1,6 +1,8 @@
 // Back and Forward, in a browser that keeps the pages that you've left and shows them again.
 import test_tabs { BrowserTab, css, open_tab }
-import ./playing { basket, news, notes, open_muted, pick_street, set_aim, street_name, throw }
+import ./playing {
+  aim_of, basket, news, notes, open_muted, pick_street, set_aim, street_name, throw,
+}
 
 with test_tabs
 
@@ -94,4 +96,72 @@ test "switching to another tab and back changes nothing on the screen" {
   throw(open_tab("/?street=1"), 0, 30)
   tab.show()
   expect tab.screen() == before
+}
+
+type Play = deliver | fumble | leave_in_the_air | hint | undo | start_over
+type Way = enter_bare_address | enter_other_street | pick_other_street
+
+// These are for streets 1 and 3.
+fn aim_to_deliver(tab: BrowserTab) {
+  match (tab.address()[..], tab.texts(css(".basket [aria-pressed=true]")).join("")[..]) {
+    ("/?street=1", "small") => set_aim(tab, -30, 44)
+    (_, "giant") => set_aim(tab, 30, 59)
+    else => set_aim(tab, 30, 44)
+  }
+}
+
+fn play(tab: BrowserTab, what: Play) {
+  if what == :fumble { set_aim(tab, 0, 30) } else { aim_to_deliver(tab) }
+  keys: List<Text> = match what {
+    :deliver | :fumble => ["t", "t"]
+    :leave_in_the_air => ["t"]
+    :hint => ["h"]
+    :undo => ["u"]
+    :start_over => ["r"]
+  }
+
+  for key in keys { tab.press(key) }
+}
+
+fn leave(tab: BrowserTab, way: Way) {
+  (other, name) = if tab.address() == "/?street=1" {
+    (3, "Marrow Mews")
+  } else {
+    (1, "Welcome Lane")
+  }
+
+  match way {
+    :enter_bare_address => tab.visit("/")
+    :enter_other_street => tab.visit("/?street={other}")
+    :pick_other_street => pick_street(tab, name)
+  }
+}
+
+// A new tab shows what a reload would, and leaves this one's page as it is.
+fn expect_as_if_reloaded(tab: BrowserTab, then: [Play]) {
+  loaded = open_tab(tab.address())
+  expect tab.screen() == loaded.screen() and aim_of(tab) == aim_of(loaded)
+  for what in then {
+    for either in [tab, loaded] { play(either, what) }
+  }
+
+  expect stars_shown(tab) == stars_shown(loaded)
+  loaded.close()
+}
+
+// Chromium is too slow for hundreds of drawn sessions, so this tries every short one.
+test "however you left, and whatever you played, Back and Forward show what a reload would" {
+  set_time_limit(300s)
+  (way, what) = (each(Way.all), each(Play.all))
+  tab = open_in_chromium("/?street=1")
+  play(tab, :deliver)
+  leave(tab, way)
+  play(tab, what)
+  tab.back()
+  expect_as_if_reloaded(tab, [])
+  play(tab, what)
+  tab.forward()
+
+  // Only a win shows whether a hint or an Undo still counts.
+  expect_as_if_reloaded(tab, [:deliver, :deliver])
 }
