@@ -53,8 +53,9 @@ SPEC.md is the brief, and these add to it. Eight must always hold:
 - **Starting again after a win,** by any of those or by Play again, clears the hint and puts the aim
   back to the street's opening aim. A win counts from the moment that it's thrown, so that goes for
   starting over during the winning trip too.
-- **A reload, or coming from another street, opens any street but the remembered one afresh.** A player who
-  remembers a hint's numbers can then put them in again, and earn the star. That's the limit of the rule.
+- **A reload, Back, Forward or coming from another street opens any street but the remembered one afresh.** A
+  player who remembers a hint's numbers can then put them in again, and earn the star. That's the limit of
+  the rule.
 - **There's no Undo while the basket's last zucchini is on its trip,** however that will end. The button
   is grayed out, and the U key does nothing. Undo works again once it has come home, and during any
   other trip, but not after a win.
@@ -71,6 +72,8 @@ SPEC.md is the brief, and these add to it. Eight must always hold:
   throws that came home and who has seen which zucchini are as you left them, and Undo can take back every
   throw. A trip that you left has ended, and a lost street shows its card. The sliders show the last throw
   that stands, and your hand has what it had just after that throw.
+- **Back and Forward give the game that a reload would,** even if the browser kept the page as you left it.
+  Switching between tabs or apps changes nothing on the screen.
 - **A hint or an Undo still costs the third star,** even one that came after the last throw. The golden
   grass is gone until you press Hint again.
 - **The line under the street** says "Picked up where you left off.", and then tells the last trip. That
@@ -222,7 +225,7 @@ Picking up where you left off (attempt.stet, bookmark.stet and half_played.stet)
   earn three (bug 2 in REVIEWS.md).
 - Remembering or forgetting a game never writes over your stars or My streets.
 - It isn't proved that the page saves after each move, or reads the saved game whenever you come back. Those
-  are only tested, and Back can still show an older game and lose throws (bug 1 in REVIEWS.md).
+  are only tested.
 
 Made streets (design, trial, link, shelf and my_streets, with proofs/):
 
@@ -275,6 +278,8 @@ without 40 made streets.
 - **The layout** of three streets has no overlapping controls or labels, at every tenth width from 321 to
   1191 pixels, and the editor has none at every twentieth. In four sizes of window, the list opens with
   your street in view, and keeps Close and the total there as it scrolls.
+- **Back and Forward** are compared with a fresh load, after each kind of move and each way of leaving. That's
+  in Chromium, since the simulated browser doesn't keep the pages that you leave.
 - **All that the page shows and does,** including the playback, the keys, touch, which stars it saves,
   and that the picture has each zucchini once. Generated key presses and reloads are compared with a
   plain record of the throws. The seven cases of the ticket on half-played streets are tests. The

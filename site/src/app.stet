@@ -48,7 +48,7 @@ view Page(street: Text = "") at "/" {
 
   // The address says which street is open, so that a link or the Back button can change it.
   task follow_address {
-    restart on street, @made
+    restart on street, @made, arrival.returns
 
     if StreetNumber.of(street.to_int() else 0) is some(number) {
       session.go_to(:numbered(number))

@@ -1,4 +1,5 @@
 // Opening a street from its address. Anyone can write a made street's, so that has to be checked.
+import browser
 import router
 import ./design { Design }
 import ./half_played
@@ -11,6 +12,17 @@ import ./words
 
 // This one has been checked already, by the editor or for the bare address.
 var just_checked: Playable? = none
+
+// How often Back or Forward has led to this page. Each time, its street has to be opened again,
+// even if the address names the same one, since the remembered game may have changed.
+pub var returns = 0
+
+task count_returns {
+  window.on_popstate(_ => @returns += 1)
+
+  // A browser may keep a page that you leave, vars and all, and show it again without loading it.
+  window.on_pageshow(event => if event.persisted { @returns += 1 })
+}
 
 pub fn play(playable: Playable) {
   if session.made == playable.design { return session.start_over() }
