@@ -1,7 +1,7 @@
 import test_tabs { BrowserTab, becomes_true, css, wait }
 import ./game { Game }
 import ./town
-import ./playing { basket, news, open_muted, set_aim, throw }
+import ./playing { basket, everything_saved, news, open_muted, set_aim, throw }
 
 with test_tabs
 
@@ -80,6 +80,59 @@ test "a hint recommends nothing once no route is left, even for a size that coul
 
   tab.click("Undo the last throw")
   tab.click("Zucchini 1, small")
+  get_hint(tab)
+  expect tab.count(css(".golden-grass")) == 1
+}
+
+// On street 3, this leaves no route.
+fn waste_the_giant(tab: BrowserTab) {
+  tab.click("Zucchini 2, giant")
+  throw(tab, 25, 50)
+}
+
+fn stars_on_trying_again(tab: BrowserTab) -> Int {
+  tab.click("Try again")
+  throw(tab, 30, 44)
+  throw(tab, 30, 59)
+  tab.count(css(".verdict .earned"))
+}
+
+test "while No route left shows, Hint is grayed out, and neither it nor H does or costs anything" {
+  tab = open_muted("/?street=3")
+  waste_the_giant(tab)
+  expect becomes_true(3s, () => tab.is_visible("No route left"))
+  expect tab.is_disabled("Hint")
+  (screen, saved) = (tab.screen(), everything_saved(tab))
+  tab.fire_event("Hint", "click")
+  tab.press("h")
+  expect tab.screen() == screen and everything_saved(tab) == saved
+  expect stars_on_trying_again(tab) == 3
+}
+
+test "a press in the moment before No route left appears costs nothing" {
+  tab = open_muted("/?street=3")
+  waste_the_giant(tab)
+  tab.reload()
+  expect not tab.is_visible("No route left")
+  tab.click("Hint")
+  expect becomes_true(3s, () => tab.is_visible("No route left"))
+  expect news(tab).starts_with("Picked up where you left off.")
+  expect stars_on_trying_again(tab) == 3
+}
+
+test "a hint from before the last route closed still costs its star" {
+  tab = open_muted("/?street=3")
+  tab.click("Hint")
+  waste_the_giant(tab)
+  expect stars_on_trying_again(tab) == 2
+}
+
+test "Hint is on again once Undo has brought a route back" {
+  tab = open_muted("/?street=3")
+  waste_the_giant(tab)
+  expect becomes_true(3s, () => tab.is_visible("No route left"))
+  tab.click("Undo")
+  expect tab.is_enabled("Hint")
   get_hint(tab)
   expect tab.count(css(".golden-grass")) == 1
 }
