@@ -1,5 +1,5 @@
 import test_tabs { BrowserTab, becomes_true, css, wait }
-import ./game { Game }
+import ./game { Game, Throw, Zucchini }
 import ./town
 import ./playing { basket, everything_saved, news, open_muted, set_aim, throw }
 
@@ -135,6 +135,47 @@ test "Hint is on again once Undo has brought a route back" {
   expect tab.is_enabled("Hint")
   get_hint(tab)
   expect tab.count(css(".golden-grass")) == 1
+}
+
+// A first throw that comes home, and that leaves a route or doesn't, if the street has one.
+fn find_miss(start: Game, reach: Reach, leaves_route: Bool) -> Throw? {
+  var tried = List<List<Zucchini>>()
+  for number, zucchini in start.crop {
+    for (heft, _), aim in reach.aims {
+      if heft != zucchini.heft { continue }
+      after = start.after(number, aim)
+      if after.homecomings() == 0 or tried.has(after.crop) { continue }
+      if reach.can_win(after) == leaves_route { return Throw { number, aim } }
+      tried.push(after.crop)
+    }
+  }
+
+  none
+}
+
+fn make_throw(tab: BrowserTab, made: Throw) {
+  tab.click(css(".basket [aria-label^='Zucchini {made.number + 1},']"))
+  throw(tab, made.aim.angle, made.aim.strength)
+}
+
+// Starting over at once gives the page no time to find out about the route after the press.
+test "a press costs the third star just if a route is left, however soon it comes" {
+  set_time_limit(120s)
+  (number, leaves_route, pause) = (each(3, 7, 12), each(true, false), each(0s, 200ms, 2s))
+  var game = Game(town.street_at(number))
+  reach = Reach.of(game.street, routes.angles)
+  tab = open_muted("/?street={number}")
+  make_throw(tab, find_miss(game, reach, leaves_route) else panic("these streets have both kinds"))
+  wait(pause)
+  tab.press("h")
+  tab.press("r")
+  while game.basket().first() is some(next) {
+    aim = reach.good_trips(game, next)[0].legs[0].aim
+    make_throw(tab, Throw { number: next, aim })
+    expect game.throw(next, aim)
+  }
+
+  expect tab.count(css(".verdict .earned")) == if leaves_route { 2 } else { 3 }
 }
 
 test "a hint that's still being worked out doesn't follow you to another street" {

@@ -37,6 +37,11 @@ fn Model.can_undo(self) -> Bool {
   not @throws.is_empty() and not is_last_in_the_air and @game().standing() != :won
 }
 
+// Two angles mostly find a route, and that's much quicker than trying them all.
+fn Model.has_route(self) -> Bool {
+  Reach.of(@plan, [30, -30]).can_win(@game()) or Reach.of(@plan, routes.angles).can_win(@game())
+}
+
 fn Model.stars(self) -> Int {
   if @game().standing() != :won { return 0 }
   [true, @throws.size == @plan.crop.size, not @was_hinted and not @was_undone].count(
@@ -85,7 +90,7 @@ fn Model.perform(edit self, tab: BrowserTab, step: Step) {
     }
     :hint => {
       tab.press("h")
-      if @can_throw() { (@was_hinted, @is_just_picked_up) = (true, false) }
+      if @can_throw() and @has_route() { (@was_hinted, @is_just_picked_up) = (true, false) }
     }
     :undo => {
       tab.press("u")
