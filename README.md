@@ -46,7 +46,9 @@ SPEC.md is the brief, and these add to it. Eight must always hold:
 ### Hints, Undo and starting over
 
 - **A hint** gilds the spots from which the one in your hand is kept and the street can still be won.
-  So there are none once no route is left. Hint does nothing, and costs nothing, while it's grayed out.
+  So there are none once no route is left.
+- **Hint does nothing, and costs nothing, while it's grayed out,** as it is while "No route left" shows. That
+  goes for the H key too, and for a press in the moment before the card appears, which brings the card at once.
 - **A hint costs the third star until you've won the street or opened it afresh.** Start over, Try
   again and the R key don't give it back, however often they're pressed. They take the golden grass
   away, keep your aim, and forgive an Undo. How to play names the three stars, and warns of this.

@@ -10,6 +10,7 @@ import ./editor { Editor }
 import ./game { max_homecomings }
 import ./half_played
 import ./help { Help }
+import ./hints
 import ./keys
 import ./my_streets
 import ./news { News }
@@ -35,6 +36,9 @@ claim never uses Storage.set except [
 ]
 
 claim never uses progress.record except [session.save_win]
+
+// No button or key can charge for a hint without looking for a route first.
+claim never uses session.ask_for_hint except [hints.ask]
 
 with Copier = BrowserCopier {}
 

@@ -1,6 +1,7 @@
 // The basket, the sliders and the buttons under the street.
 import icons { Icon }
 import ./art/vegetable { VegetableIcon }
+import ./hints
 import ./neighbors { least_strength, widest_angle, your_best_strength }
 import ./session
 import ./words
@@ -14,7 +15,11 @@ pub view Controls() {
       "Throw"
     </button>
     <div class="extras">
-      <button class="ghost" aria-disabled={not session.can_throw} on.click={session.ask_for_hint()}>
+      <button
+        class="ghost"
+        aria-disabled={not session.can_throw or hints.is_stuck}
+        on.click={hints.ask()}
+      >
         <Icon name={icons.lightbulb}/>"Hint"
       </button>
       <button class="ghost" disabled={not session.can_undo} on.click={session.undo()}>

@@ -1,5 +1,6 @@
 // The keyboard's shortcuts. The arrow keys are left to the sliders.
 import widgets/shortcuts { Command }
+import ./hints
 import ./session
 
 pub type Shortcut =
@@ -50,7 +51,7 @@ fn perform(shortcut: Shortcut) {
     :peek_right => session.peek_at(session.peek_x + 10)
     :next => session.choose_next()
     :throw => if session.playback is none { session.throw() } else { session.finish_trip() }
-    :hint => session.ask_for_hint()
+    :hint => hints.ask()
     :undo => session.undo()
     :start_over => session.start_over()
   }

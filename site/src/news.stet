@@ -7,7 +7,7 @@ pub view News() {
   <p class="news" role="status">
     if session.playback is not none {
       "There it goes…"
-    } else if session.wants_hint and not hints.is_stuck {
+    } else if session.wants_hint {
       <Hint/>
     } else if session.game.turns.last() is some(turn) {
       if session.is_just_picked_up { "Picked up where you left off. " }
