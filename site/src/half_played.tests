@@ -208,6 +208,59 @@ test "a hint in a tab that's behind costs its star when that tab comes back to t
   expect not behind.texts(css(".verdict .earned")).has("No undo or hints")
 }
 
+// Returns a tab with one throw to go, whose game has had a hint in a second tab.
+fn hinted_elsewhere() -> BrowserTab {
+  first = open_muted("/?street=1")
+  throw(first, 30, 44)
+  open_bare().click("Hint")
+  first
+}
+
+test "a hint in one tab costs its star in the tab that wins, but shows no golden grass there" {
+  first = hinted_elsewhere()
+  wait(3s)
+  expect first.count(css(".golden-grass")) == 0
+  throw(first, -30, 44)
+  expect first.texts(css(".verdict .earned")) == ["Emptied the basket", "Nothing came home"]
+  first.click("Streets")
+  expect first.name_of(css("a[href='/?street=1'] .stars")) == "2 of 3 stars"
+  first.click("Close")
+
+  first.click("Play again")
+  throw(first, 30, 44)
+  throw(first, -30, 44)
+  expect stars_shown(first) == 3
+}
+
+test "it does on a made street too, even in a tab that had no throw yet" {
+  first = open_made(test_row)
+  second = open_tab(first.address())
+  await_street(second)
+  throw(second, -30, 44)
+  second.click("Hint")
+  throw(first, -30, 44)
+  throw(first, 30, 44)
+  expect stars_shown(first) == 2
+  expect first.stored(:local, "layout_progress") == `{"best":{"walt-small.you.gus.mabel-medium":2}}`
+}
+
+test "another tab's hint counts only while its street stays the remembered one" {
+  first = hinted_elsewhere()
+  throw(first, 0, 30)
+  if each(true, false) { throw(open_tab("/?street=3"), 30, 44) } else { first.click("Start over") }
+  if basket(first).size == 2 { throw(first, 30, 44) }
+  throw(first, -30, 44)
+  expect first.texts(css(".verdict .earned")).has("No undo or hints")
+}
+
+test "a hint on the remembered street costs nothing on another" {
+  other = open_muted("/?street=3")
+  throw(other, 30, 44)
+  _ = hinted_elsewhere()
+  throw(other, 30, 59)
+  expect stars_shown(other) == 3
+}
+
 // The form in which a game is saved. Each throw is a zucchini's number, an angle and a strength.
 fn saved_game(street: Str, throws: [(Int, Int, Int)]) -> Text {
   each_throw = throws.map(((number, angle, strength)) => {
