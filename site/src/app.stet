@@ -4,6 +4,8 @@ import router
 import widgets/dialog
 import widgets/toasts
 import ./arrival { LinkNotice }
+import ./attempt
+import ./bookmark
 import ./controls { Controls }
 import ./design { Design }
 import ./editor { Editor }
@@ -39,6 +41,9 @@ claim never uses progress.record except [session.save_win]
 
 // No button or key can charge for a hint without looking for a route first.
 claim never uses session.ask_for_hint except [hints.ask]
+
+// No new throw is made without the remembered game, which may have another tab's hint.
+claim never uses attempt.Attempt.throw except [bookmark.throw, attempt.pick_up]
 
 with Copier = BrowserCopier {}
 

@@ -2,7 +2,7 @@
 import json { Json }
 import ./attempt { Attempt }
 import ./game { Throw }
-import ./neighbors { your_best_strength }
+import ./neighbors { Aim, your_best_strength }
 import ./street { Street }
 
 // A made street goes by its link's code.
@@ -18,6 +18,27 @@ pub type Move = threw | took_back(before: List<Throw>) | asked_for_hint
 
 fn is_half_played(attempt: Attempt) -> Bool {
   not attempt.game.turns.is_empty() and attempt.game.standing() != :won
+}
+
+// Makes a throw on this street, if you can. `saved` may have a hint that another tab asked for.
+pub fn throw(saved: Bookmark?, street: StreetId, edit attempt: Attempt, aim: Aim) -> Bool {
+  spec was_aided = old (attempt.was_hinted or attempt.was_undone)
+  spec has_saved_hint = saved is some(mark) and mark.street == street and mark.was_hinted
+  claim result == old attempt.can_throw()
+  claim if result {
+    attempt.game == (old attempt.game).after(old attempt.chosen, aim)
+  }
+
+  // A hint on the remembered street costs the third star in whichever tab wins, and no other does.
+  claim if result and attempt.game.standing() == :won {
+    attempt.stars().has(:unaided) == (not was_aided and not has_saved_hint)
+  }
+
+  // It's only settled at the win, since the street may be forgotten before then.
+  claim if attempt.game.standing() != :won { attempt.was_hinted == old attempt.was_hinted }
+  claim not result or not attempt.wants_hint
+
+  attempt.throw(aim)
 }
 
 // What to remember once a move on this street has led to `now`. `saved` may be another tab's.

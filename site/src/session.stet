@@ -78,7 +78,8 @@ pub fn choose_next() {
 }
 
 pub fn throw() {
-  if not @attempt.throw(@aim) { return }
+  id = @street_id else return
+  if not bookmark.throw(half_played.read(), id, edit @attempt, @aim) { return }
   @cursor = Cursor {}
 
   // A game that's won is forgotten first, so that it can't take up the room that its stars need.
