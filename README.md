@@ -84,8 +84,10 @@ SPEC.md is the brief, and these add to it. Eight must always hold:
   that names no street.
 - **With two tabs, the last to throw is remembered,** and neither changes the game on the other's screen.
   Undo and Start over only change what's remembered in a tab that has that very game, with the same
-  throws. A hint counts against the remembered game, whichever tab asked for it, if that street was the
-  remembered one at the time.
+  throws.
+- **A hint on the remembered street costs the third star in whichever tab wins,** so long as that street has
+  stayed the remembered one since. That's the limit. Once it's replaced or forgotten, the hint only counts in
+  the tab that asked, and in any that had picked up the game with it. No other tab shows the golden grass.
 - **If the remembered game can't be read,** the street opens afresh, with no message. If it names no street
   that can be played, the bare address opens the first that's unfinished.
 - **If the browser won't save, the game still plays,** and nothing is remembered. An older game isn't kept
@@ -223,11 +225,11 @@ Picking up where you left off (attempt.stet, bookmark.stet and half_played.stet)
 - Undo and Start over change the remembered game only if they were pressed in that very game, and forget it
   once no throw stands. No other move loses a remembered throw, though a save that fails drops them all.
 - A hint on the remembered street stays in the saved game for as long as that street is remembered, so it
-  costs the star whenever that game is picked up. But another tab that already has the game open can still
-  earn three (bug 2 in REVIEWS.md).
+  costs the star whenever that game is picked up. A winning throw in any tab loses the third star if the
+  saved game is of that street and has a hint, and no other saved game costs it anything.
 - Remembering or forgetting a game never writes over your stars or My streets.
-- It isn't proved that the page saves after each move, or reads the saved game whenever you come back. Those
-  are only tested.
+- It isn't proved that the page saves after each move, or reads the saved game at each throw and whenever you
+  come back. Those are only tested.
 
 Made streets (design, trial, link, shelf and my_streets, with proofs/):
 

@@ -38,7 +38,7 @@ pub fn throw(saved: Bookmark?, street: StreetId, edit attempt: Attempt, aim: Aim
   claim if attempt.game.standing() != :won { attempt.was_hinted == old attempt.was_hinted }
   claim not result or not attempt.wants_hint
 
-  attempt.throw(aim)
+  attempt.throw(aim, is_hinted_elsewhere: saved?.street == street and saved?.was_hinted == true)
 }
 
 // What to remember once a move on this street has led to `now`. `saved` may be another tab's.
