@@ -1,7 +1,7 @@
 import test_tabs { BrowserTab, becomes_true, css, wait }
 import ./playing {
-  await_street, basket, everything_saved, news, notes, open_made, open_muted, place_of, set_aim,
-  street_name, throw,
+  aim_of, await_street, basket, everything_saved, news, notes, open_made, open_muted, pick_street,
+  place_of, set_aim, street_name, throw,
 }
 import ./samples { bouncy_row, fenced_row, giant_row, test_row, twin_row }
 
@@ -70,6 +70,46 @@ test "a link that's refused says why, offers the list, and changes nothing that'
   expect tab.count(css("dialog [aria-current]")) == 0
   tab.click(css("a", showing: "Welcome Lane"))
   expect street_name(tab) == "1. Welcome Lane" and basket(tab) == ["medium", "small"]
+}
+
+const test_row_link =
+  "/?made=1.5465737420526f77.walt-small.you.hank-trampoline-middle.mabel-giant.end"
+
+test "a link opens with punctuation stuck to it, and Copy link leaves that off" {
+  tab = open_muted("{test_row_link}{each(")", ".", "!", ",", "%20", "%22).")}")
+  await_street(tab)
+  expect street_name(tab) == "Test Row"
+  tab.click("Copy link")
+  expect (tab.copied() else "").ends_with(test_row_link)
+}
+
+test "it's the same street as without, with the same game and the same place in the list" {
+  tab = open_muted("{test_row_link})")
+  await_street(tab)
+  tab.click("Keep this street")
+  set_aim(tab, 5, 50)
+  pick_street(tab, "Test Row")
+  expect aim_of(tab) == "5 50"
+
+  tab.visit("{test_row_link})")
+  await_street(tab)
+  throw(tab, -30, 44)
+  tab.visit(test_row_link)
+  await_street(tab)
+  expect notes(tab)[0] == "Has a small" and not tab.is_visible("Keep this street")
+}
+
+test "a link with anything else stuck to it is refused, as is one that's cut short" {
+  (ending, heading) = each(
+    (".en)", "This link is cut short"),
+    (".endx", "This link is cut short"),
+    (".end)x", "This link is cut short"),
+    (".end(", "This link is cut short"),
+    (".end.x)", "This link breaks the limits"),
+  )
+
+  tab = open_muted(test_row_link.replace(".end", ending))
+  expect refusal_shown(tab) == heading
 }
 
 test "there's nothing to play while a link is checked, and leaving stops the check" {
