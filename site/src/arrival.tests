@@ -112,6 +112,21 @@ test "a link with anything else stuck to it is refused, as is one that's cut sho
   expect refusal_shown(tab) == heading
 }
 
+const sentence_marks = `.,;:!?)]>"' `
+
+test "a run after a link's end is ignored just if it's all spaces and a sentence's marks" {
+  set_time_limit(120s)
+  tab = open_muted("/")
+  for stuck in List.filled_by(95, i => "{Char(32 + i)}") + ["\t", "\n", "\u{a0}", "…", "”"] {
+    run = "{sentence_marks}{stuck}{stuck}{sentence_marks}"
+    tab.visit("{test_row_link}{run.percent_encode()}")
+    await_street(tab)
+    is_ignored = sentence_marks.contains(stuck)
+    expect (stuck, street_name(tab)) == (stuck, if is_ignored { "Test Row" } else { "" })
+    expect refusal_shown(tab).is_empty() == is_ignored
+  }
+}
+
 test "there's nothing to play while a link is checked, and leaving stops the check" {
   tab = open_muted("/")
   tab.set_frame_rate(1)
