@@ -158,6 +158,9 @@ SPEC.md is the brief, and these add to it. Eight must always hold:
 - **A link's street joins My streets only on Keep this street.**
 - **A link that's cut short, breaks the limits or can't be won is refused.** The page says which, offers
   the list, and changes nothing that's saved. Words that aren't in the form below break the limits.
+- **Punctuation that sticks to a link's end is ignored.** That's any run of spaces and of
+  `. , ; : ! ? ) ] > " '` after the closing `.end`. It's the same street in every way, and Copy link gives its
+  address without them. A link with anything else stuck there is refused. In an address, `+` is a space.
 
 Old links have to go on working, so this form never changes. A new one would begin with another number.
 
@@ -242,6 +245,8 @@ Made streets (design, trial, link, shelf and my_streets, with proofs/):
 - The code in a link reads back as exactly the street that it was written from, name and all. No code
   that breaks the limits is accepted. That the browser carries the code unchanged, that one that's cut
   short is refused as such, and that the form is the one above, are only tested.
+- Of what's in a link, a run of punctuation after `.end` is dropped, and nothing else is. Which marks count
+  as punctuation, and that the page drops them before it reads the code, are only tested.
 - My streets has room for exactly 40. An edit keeps its place, even in a full list, and a new one goes above
   the rest. Saving removes no street but the one that was edited, and that only once the new one is saved.
   Reading them back from storage is only tested.

@@ -14,6 +14,7 @@ import ./half_played
 import ./help { Help }
 import ./hints
 import ./keys
+import ./link
 import ./my_streets
 import ./news { News }
 import ./peek { PeekBar }
@@ -53,7 +54,7 @@ var overlay: Overlay? = none
 
 view Page(street: Text = "") at "/" {
   // A parameter would take a link that's cut off after "made=" for no link at all.
-  live made = router.query("made")
+  live made: Text? = router.query("made").map(sent => link.without_punctuation(sent))
 
   // The address says which street is open, so that a link or the Back button can change it.
   task follow_address {

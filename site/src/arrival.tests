@@ -76,7 +76,7 @@ const test_row_link =
   "/?made=1.5465737420526f77.walt-small.you.hank-trampoline-middle.mabel-giant.end"
 
 test "a link opens with punctuation stuck to it, and Copy link leaves that off" {
-  tab = open_muted("{test_row_link}{each(")", ".", "!", ",", "%20", "%22).")}")
+  tab = open_muted("{test_row_link}{each(")", ".", "!", ",", "%20", "+", "%22).")}")
   await_street(tab)
   expect street_name(tab) == "Test Row"
   tab.click("Copy link")

@@ -31,6 +31,26 @@ fn write_yard(yard: Yard) -> Text {
   words.join("-")
 }
 
+// These can stick to the end of a link that's sent in a sentence.
+const punctuation = ascii_set(` .,;:!?)]>"'`)
+
+pub fn without_punctuation(sent: Str) -> Str {
+  // A whole code comes back as it was, whatever run of punctuation follows it, or none.
+  claim every size in 0..=sent.size {
+    if sent.bytes[..size].ends_with(".end")
+        and every i in size..sent.size { punctuation.has(sent[i]) } {
+      result.bytes == sent.bytes[..size]
+    }
+  }
+
+  // Nothing is dropped but punctuation after the closing word, so no link turns into another's.
+  claim result == sent or (result.ends_with(".end") and sent.starts_with(result))
+  claim every i in result.size..sent.size { punctuation.has(sent[i]) }
+
+  code = sent.trim_end_chars(punctuation)
+  if code.ends_with(".end") { code } else { sent }
+}
+
 // Whether the street can be won is left to a Trial.
 pub fn read(code: Str) -> Design {
   claim if succeeds { result.fault() is none }
