@@ -1,6 +1,7 @@
-import test_tabs { css, open_tab }
+import test_tabs { BrowserTab, css, open_tab }
 import ./design { Design }
-import ./playing { await_street, notes, open_made, street_name }
+import ./editing { make_a_street, save_and_play }
+import ./playing { await_street, notes, open_made, open_muted, street_name }
 import ./samples { bouncy_row }
 
 with test_tabs
@@ -36,4 +37,27 @@ test "if the browser won't copy it, the page shows it" with Copier = LockedClipb
   expect not tab.is_visible("Link copied.")
   tab.click("Close")
   expect tab.count(css("dialog")) == 0
+}
+
+const alpha_link = "/?made=1.416c706861.walt-small.you.gus.mabel-medium.end"
+
+fn go_from_alpha_to_beta(tab: BrowserTab) {
+  await_street(tab)
+  make_a_street(tab)
+  tab.type("Name", "Beta")
+  tab.type("Wish in yard 1", "Wants a giant")
+  save_and_play(tab)
+  expect street_name(tab) == "Beta"
+}
+
+test "Back closes the link of the street that you left" with Copier = LockedClipboard {} {
+  tab = open_muted(alpha_link)
+  go_from_alpha_to_beta(tab)
+  tab.click("Copy link")
+  expect tab.is_visible("This street's link")
+  tab.back()
+  await_street(tab)
+  expect street_name(tab) == "Alpha" and tab.count(css("dialog")) == 0
+  tab.click("Copy link")
+  expect tab.value("Link").ends_with(alpha_link)
 }
