@@ -1,20 +1,12 @@
 // Back and Forward, in a browser that keeps the pages that you've left and shows them again.
 import test_tabs { BrowserTab, css, open_tab }
 import ./playing {
-  aim_of, basket, news, notes, open_muted, pick_street, set_aim, street_name, throw,
+  aim_of, basket, news, notes, open_in_chromium, open_muted, pick_street, set_aim, street_name, throw,
 }
 
 with test_tabs
 
 const picked_up = "Picked up where you left off."
-
-// The simulated browser loads a page again on Back, as a real one seldom does. Asking about the
-// layout moves the test to Chromium, which has a back/forward cache.
-fn open_in_chromium(address: Str) -> BrowserTab {
-  tab = open_muted(address)
-  expect tab.bounding_box(css("main")).width > 0.0
-  tab
-}
 
 fn stars_shown(tab: BrowserTab) -> List<Text> { tab.texts(css(".verdict .earned")) }
 

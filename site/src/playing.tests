@@ -11,6 +11,14 @@ pub fn open_muted(address: Str) -> BrowserTab {
   tab
 }
 
+// The simulated browser loads a page again on Back, as a real one seldom does. Asking about the
+// layout moves the test to Chromium, which has a back/forward cache.
+pub fn open_in_chromium(address: Str) -> BrowserTab {
+  tab = open_muted(address)
+  expect tab.bounding_box(css("main")).width > 0.0
+  tab
+}
+
 pub fn set_aim(tab: BrowserTab, angle: Int, strength: Int) {
   tab.type("Angle", "{angle}")
   tab.type("Strength", "{strength}")

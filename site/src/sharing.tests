@@ -1,7 +1,7 @@
 import test_tabs { BrowserTab, css, open_tab }
 import ./design { Design }
 import ./editing { make_a_street, save_and_play }
-import ./playing { await_street, notes, open_made, open_muted, street_name }
+import ./playing { await_street, notes, open_in_chromium, open_made, open_muted, street_name }
 import ./samples { bouncy_row }
 
 with test_tabs
@@ -60,4 +60,20 @@ test "Back closes the link of the street that you left" with Copier = LockedClip
   expect street_name(tab) == "Alpha" and tab.count(css("dialog")) == 0
   tab.click("Copy link")
   expect tab.value("Link").ends_with(alpha_link)
+}
+
+test "however you leave a street, its link doesn't follow you" with Copier = LockedClipboard {} {
+  set_time_limit(120s)
+  way = each("back", "forward", "away and back")
+  tab = open_in_chromium(alpha_link)
+  go_from_alpha_to_beta(tab)
+  if way == "forward" { tab.back() }
+  tab.click("Copy link")
+  expect tab.is_visible("This street's link")
+
+  if way == "away and back" { tab.visit("/?street=1") }
+  if way == "forward" { tab.forward() } else { tab.back() }
+  expect tab.count(css("dialog")) == 0
+  tab.click("Copy link")
+  expect tab.value("Link").ends_with(tab.address())
 }
