@@ -154,7 +154,8 @@ SPEC.md is the brief, and these add to it. Eight must always hold:
 
 ### Links
 
-- **Copy link** copies the street's address, and says so. If the browser won't copy, it shows the address.
+- **Copy link** copies the street's address, and says so. If the browser won't copy, it shows the address
+  in a dialog, which closes when you leave the street.
 - **A link's street joins My streets only on Keep this street.**
 - **A link that's cut short, breaks the limits or can't be won is refused.** The page says which, offers
   the list, and changes nothing that's saved. Words that aren't in the form below break the limits.

@@ -120,7 +120,9 @@ view Header() {
       if session.made is some(made) { <h2 class="made-name">{made.name}</h2> }
     </hgroup>
     if session.has_street { <Homecomings/> }
-    if session.playable is some(playable) { <Sharing playable={playable}/> }
+    if session.playable is some(playable) {
+      <Sharing key={session.visit_number} playable={playable}/>
+    }
     <nav>
       <button on.click={@overlay = :streets}><Icon name={icons.signpost}/>"Streets"</button>
       <MuteButton/>

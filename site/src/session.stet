@@ -20,6 +20,9 @@ pub type Whereabouts = numbered(StreetNumber) | made(Playable) | checking | refu
 pub var whereabouts: Whereabouts = :numbered(1)
 var attempt = Attempt(town.street_at(1))
 
+// This changes each time that you come to a street, even the same one again.
+pub var visit_number = 0
+
 // These change many times a second, so each has a var of its own.
 pub var cursor = Cursor {}
 pub var aim = aiming.to_begin(town.street_at(1))
@@ -130,6 +133,7 @@ pub fn ask_for_hint() {
 
 pub fn go_to(take wanted: Whereabouts) {
   @whereabouts = wanted
+  @visit_number += 1
   match wanted {
     :numbered(number) => open(town.street_at(number))
     :made(playable) => open(playable.street())
