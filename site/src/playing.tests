@@ -34,6 +34,7 @@ pub fn street_name(tab: BrowserTab) -> Text { tab.texts(css("hgroup h2")).join("
 pub fn aim_of(tab: BrowserTab) -> Text { "{tab.value("Angle")} {tab.value("Strength")}" }
 pub fn news(tab: BrowserTab) -> Text { tab.texts(css(".news")).join(" ") }
 pub fn basket(tab: BrowserTab) -> List<Text> { tab.texts(css(".basket button")) }
+pub fn stars_shown(tab: BrowserTab) -> List<Text> { tab.texts(css(".verdict .earned")) }
 pub fn notes(tab: BrowserTab) -> List<Text> { tab.texts(css(".plates .note")) }
 
 // Where an element is, from a transform that begins "translate(X Y)".

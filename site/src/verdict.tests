@@ -1,9 +1,7 @@
 import test_tabs { BrowserTab, becomes_true, css, wait }
-import ./playing { aim_of, basket, news, notes, open_muted, set_aim, throw }
+import ./playing { aim_of, basket, news, notes, open_muted, set_aim, stars_shown, throw }
 
 with test_tabs
-
-fn stars_shown(tab: BrowserTab) -> List<Text> { tab.texts(css(".verdict .earned")) }
 
 test "a faultless street earns three stars, once the last trip has been seen" {
   tab = open_muted("/")
