@@ -18,16 +18,18 @@ It's written in Stet, whose pages are experimental. It has only been tried in Ch
 
 ## The rules
 
-SPEC.md is the brief, and these add to it. Eight must always hold:
+SPEC.md is the brief, and these add to it. Ten must always hold:
 
-- A win never earns "No undo or hints" if you've asked for a hint since you opened that street or last
-  won it.
+- A win never earns "No undo or hints" if you've had a hint since you opened that street or last won it.
+- A hint on the remembered street costs the third star in whichever tab wins it, and pressing Hint with no
+  route left never does.
 - While the last zucchini is on its trip, nothing about Undo tells you how it will end.
 - Stars that you've already earned are all kept.
 - Every street that you're given to play can be won, whether you made it or opened a link.
-- A link gives your friend exactly your street.
+- A link gives your friend exactly the street that you're on.
 - Nothing that you do with made streets changes your stars on the 60.
 - Coming back to the remembered street never loses a throw that stands, or makes one twice.
+- Back and Forward give the game that a reload would.
 - Remembering or forgetting a game never changes your saved stars or My streets.
 
 ### The street
@@ -74,7 +76,7 @@ SPEC.md is the brief, and these add to it. Eight must always hold:
   throws that came home and who has seen which zucchini are as you left them, and Undo can take back every
   throw. A trip that you left has ended, and a lost street shows its card. The sliders show the last throw
   that stands, and your hand has what it had just after that throw.
-- **Back and Forward give the game that a reload would,** even if the browser kept the page as you left it.
+- **Back and Forward open the street as a reload does,** even if the browser kept the page as you left it.
   Switching between tabs or apps changes nothing on the screen.
 - **A hint or an Undo still costs the third star,** even one that came after the last throw. The golden
   grass is gone until you press Hint again.
@@ -262,10 +264,13 @@ The binoculars and the hints, in part (outlook.stet, routes.stet and proofs/rout
 - A throw that comes home opens no new route to a wish. Until one has come home, filling a wish closes no
   route to another. Both are proved for one throw at a time. That the hints and "No route left" are right
   for a whole street is only tested.
+- Hint and the H key charge for a hint only after the page's check for a route has said yes. That the check is
+  right is only tested, with presses before, during and after the page's own search.
 
 The list doesn't have to work out any throw to find a street's name and faces (town.stet). That they're the
 right ones is only tested. How long the list takes to draw was measured by hand, at 60 to 80 ms, with or
-without 40 made streets.
+without 40 made streets. So was a press of Hint before the search for a route has finished, which holds the
+page up for as much as a third of a second.
 
 ### Only tested
 
@@ -292,7 +297,7 @@ without 40 made streets.
   in Chromium, since the simulated browser doesn't keep the pages that you leave.
 - **All that the page shows and does,** including the playback, the keys, touch, which stars it saves,
   and that the picture has each zucchini once. Generated key presses and reloads are compared with a
-  plain record of the throws. The seven cases of the ticket on half-played streets are tests. The
+  plain record of the throws. The tickets' cases on half-played streets, hints and links are tests. The
   sounds are played in tests, but nothing listens to them.
 
 Tests of the rules run as native code, and the page runs as JavaScript. After a change to the
@@ -312,7 +317,7 @@ It's all in site/src.
 | vector, obstacles, flight, aiming | How a zucchini is aimed, and how it flies |
 | routes, outlook | The search behind hints, and the binoculars' one throw ahead |
 | design, trial, link, shelf, draft | A made street: its limits, whether it can be won, its link, its place in the list, and its edits |
-| bookmark | What's remembered of a half-played street, and when it's replaced or forgotten |
+| bookmark | What's remembered of a half-played street, when it's replaced or forgotten, and what its hint costs a win |
 | proofs/ | Why the searches may skip most throws, and why a link reads back |
 | town, handmade, outskirts | The streets |
 | script, cast, words | How a trip is played back and told |
