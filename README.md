@@ -14,7 +14,8 @@ has the rules and the keys. The browser keeps your stars, and the street that yo
     stet prove
     stet release        # writes the site to site/dist, to be served at the top of a site
 
-It's written in Stet, whose pages are experimental. It has only been tried in Chromium.
+It's written in Stet, whose pages are experimental. It has only been tried in Chromium. On a phone that's held
+sideways, Throw and the street don't fit on the screen together. `/index.html` isn't an address of the game.
 
 ## The rules
 
@@ -115,6 +116,7 @@ SPEC.md is the brief, and these add to it. Ten must always hold:
 - **Make a street,** in the list's header, opens the editor on a copy of the street that you're on, name
   and all. Its picture follows each change, and the game's keys do nothing there. Cancel or Escape goes
   back to the list, and leaves the game and My streets as they were.
+- **The editor's work goes without a question** on Escape or a reload.
 - **The limits:**
   - A name of 1 to 30 characters, not counting spaces at its ends, which are dropped. An emoji, or a
     letter with its accents, is one character.
