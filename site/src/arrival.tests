@@ -1,9 +1,9 @@
 import test_tabs { BrowserTab, becomes_true, css, wait }
 import ./playing {
-  aim_of, await_street, basket, everything_saved, news, notes, open_made, open_muted, pick_street,
-  place_of, set_aim, street_name, throw,
+  aided_stars, aim_of, await_street, basket, everything_saved, news, notes, open_made, open_muted,
+  pick_street, place_of, set_aim, stars_shown, street_name, throw, win_by_hints,
 }
-import ./samples { bouncy_row, fenced_row, giant_row, test_row, twin_row }
+import ./samples { bouncy_row, fenced_row, giant_row, test_row, trampoline_link, twin_row }
 
 with test_tabs
 
@@ -17,7 +17,7 @@ test "a link opens its street, whose win has no next street and earns nothing on
   expect tab.count(css(".prop")) == 1 and place_of(tab, ".trampoline").0 == 750.0
   throw(tab, -30, 44)
   throw(tab, 30, 59)
-  expect tab.count(css(".verdict .earned")) == 3
+  expect stars_shown(tab).size == 3
   expect tab.texts(css(".verdict button")) == ["Play again"]
   expect tab.stored(:local, "progress") is none
   expect tab.stored(:local, "layout_progress")
@@ -32,15 +32,14 @@ test "a reload picks up a made street, and Back opens it afresh after a throw el
   expect basket(tab) == ["medium"]
 
   tab.click("Hint")
-  tab.click("Streets")
-  tab.click(css("a", showing: "Marrow Mews"))
+  pick_street(tab, "Marrow Mews")
   throw(tab, 30, 44)
   tab.back()
   await_street(tab)
   expect street_name(tab) == "Test Row" and basket(tab) == ["small", "medium"]
   throw(tab, -30, 44)
   throw(tab, 30, 44)
-  expect tab.count(css(".verdict .earned")) == 3
+  expect stars_shown(tab).size == 3
 }
 
 test "a link that's refused says why, offers the list, and changes nothing that's saved" {
@@ -72,29 +71,26 @@ test "a link that's refused says why, offers the list, and changes nothing that'
   expect street_name(tab) == "1. Welcome Lane" and basket(tab) == ["medium", "small"]
 }
 
-const test_row_link =
-  "/?made=1.5465737420526f77.walt-small.you.hank-trampoline-middle.mabel-giant.end"
-
 test "a link opens with punctuation stuck to it, and Copy link leaves that off" {
-  tab = open_muted("{test_row_link}{each(")", ".", "!", ",", "%20", "+", "%22).")}")
+  tab = open_muted("{trampoline_link}{each(")", ".", "!", ",", "%20", "+", "%22).")}")
   await_street(tab)
   expect street_name(tab) == "Test Row"
   tab.click("Copy link")
-  expect (tab.copied() else "").ends_with(test_row_link)
+  expect (tab.copied() else "").ends_with(trampoline_link)
 }
 
 test "it's the same street as without, with the same game and the same place in the list" {
-  tab = open_muted("{test_row_link})")
+  tab = open_muted("{trampoline_link})")
   await_street(tab)
   tab.click("Keep this street")
   set_aim(tab, 5, 50)
   pick_street(tab, "Test Row")
   expect aim_of(tab) == "5 50"
 
-  tab.visit("{test_row_link})")
+  tab.visit("{trampoline_link})")
   await_street(tab)
   throw(tab, -30, 44)
-  tab.visit(test_row_link)
+  tab.visit(trampoline_link)
   await_street(tab)
   expect notes(tab)[0] == "Has a small" and not tab.is_visible("Keep this street")
 }
@@ -108,7 +104,7 @@ test "a link with anything else stuck to it is refused, as is one that's cut sho
     (".end.x)", "This link breaks the limits"),
   )
 
-  tab = open_muted(test_row_link.replace(".end", ending))
+  tab = open_muted(trampoline_link.replace(".end", ending))
   expect refusal_shown(tab) == heading
 }
 
@@ -119,7 +115,7 @@ test "a run after a link's end is ignored just if it's all spaces and a sentence
   tab = open_muted("/")
   for stuck in List.filled_by(95, i => "{Char(32 + i)}") + ["\t", "\n", "\u{a0}", "…", "”"] {
     run = "{sentence_marks}{stuck}{stuck}{sentence_marks}"
-    tab.visit("{test_row_link}{run.percent_encode()}")
+    tab.visit("{trampoline_link}{run.percent_encode()}")
     await_street(tab)
     is_ignored = sentence_marks.contains(stuck)
     expect (stuck, street_name(tab)) == (stuck, if is_ignored { "Test Row" } else { "" })
@@ -132,8 +128,7 @@ test "there's nothing to play while a link is checked, and leaving stops the che
   tab.set_frame_rate(1)
   tab.visit("{link.address(fenced_row)}")
   expect tab.is_visible("Checking that this street can be won…") and not tab.is_visible("Throw")
-  tab.click("Streets")
-  tab.click(css("a", showing: "Marrow Mews"))
+  pick_street(tab, "Marrow Mews")
   wait(60s)
   expect street_name(tab) == "3. Marrow Mews"
 }
@@ -155,13 +150,7 @@ test "one twin can open the way for the other, or close it" {
 test "following the hints wins a street of five giants" {
   set_time_limit(120s)
   tab = open_made(giant_row)
-  for _ in 0..5 {
-    set_aim(tab, 0, 25)
-    tab.click("Hint")
-    tab.click("Aim for me")
-    tab.click("Throw")
-    tab.click("Skip")
-  }
-
-  expect tab.texts(css(".verdict .earned")) == ["Emptied the basket", "Nothing came home"]
+  expect basket(tab).size == 5
+  win_by_hints(tab)
+  expect stars_shown(tab) == aided_stars
 }

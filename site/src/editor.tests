@@ -4,8 +4,8 @@ import ./editing {
 }
 import ./link
 import ./playing {
-  aim_of, await_street, basket, delete_street, everything_saved, listed, look_at_list, news,
-  open_made, open_muted, place_of, store_street, street_name, throw,
+  aided_stars, aim_of, await_street, basket, delete_street, everything_saved, listed, look_at_list,
+  news, open_made, open_muted, place_of, stars_shown, store_street, street_name, throw,
 }
 import ./samples { bouncy_row, test_row, twin_row }
 
@@ -23,7 +23,7 @@ test "a copy of street 1 is named, saved and won, and its stars are its own" {
   expect street_name(tab) == "Test Row" and basket(tab) == ["small", "medium"]
   throw(tab, -30, 44)
   throw(tab, 30, 44)
-  expect tab.count(css(".verdict .earned")) == 3 and not tab.is_visible("Next street")
+  expect stars_shown(tab).size == 3 and not tab.is_visible("Next street")
 
   tab.reload()
   await_street(tab)
@@ -49,7 +49,7 @@ test "the game's keys do nothing in the editor, and Cancel leaves everything as 
   expect news(tab) == "Gus threw the medium one on. Mabel kept it." and aim_of(tab) == "30 44"
   expect street_name(tab) == "1. Welcome Lane" and everything_saved(tab) == before
   throw(tab, -30, 44)
-  expect tab.count(css(".verdict .earned")) == 3
+  expect stars_shown(tab).size == 3
 }
 
 test "the picture follows each change" {
@@ -153,7 +153,7 @@ test "saving the street that you're on starts it over, and a hint still costs it
   save_and_play(tab)
   throw(tab, -30, 44)
   throw(tab, 30, 44)
-  expect tab.texts(css(".verdict .earned")) == ["Emptied the basket", "Nothing came home"]
+  expect stars_shown(tab) == aided_stars
 }
 
 test "if the browser won't save it, the editor says so and keeps your work" {
@@ -213,7 +213,7 @@ test "a street is edited, renamed, deleted and made again, and its stars follow 
   expect look_at_list(tab) == ["Test Row, 0 of 3 stars"]
   throw(tab, -30, 44)
   for button in ["Hint", "Aim for me", "Throw", "Skip"] { tab.click(button) }
-  expect news(tab).ends_with("Mabel kept it.") and tab.count(css(".verdict .earned")) == 2
+  expect news(tab).ends_with("Mabel kept it.") and stars_shown(tab).size == 2
   tab.click("Play again")
   tab.click("Zucchini 2, giant")
   throw(tab, 30, 59)

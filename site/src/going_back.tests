@@ -1,13 +1,11 @@
 // Back and Forward, in a browser that keeps the pages that you've left and shows them again.
 import test_tabs { BrowserTab, css, open_tab }
 import ./playing {
-  aim_of, basket, news, notes, open_in_chromium, open_muted, pick_street, set_aim, stars_shown,
-  street_name, throw,
+  aim_of, basket, news, notes, open_in_chromium, open_muted, pick_street, picked_up, set_aim,
+  stars_shown, street_name, throw,
 }
 
 with test_tabs
-
-const picked_up = "Picked up where you left off."
 
 test "Back has the throw that was made after the address was entered again" {
   set_time_limit(120s)

@@ -1,24 +1,21 @@
 import test_tabs { BrowserTab, css, open_tab, role, wait }
 import ./link
 import ./playing {
-  aim_of, await_street, basket, everything_saved, look_at_list, news, notes, open_made, open_muted,
-  pick_street, set_aim, store_street, street_name, throw,
+  aided_stars, aim_of, await_street, basket, everything_saved, look_at_list, news, notes, open_made,
+  open_muted, pick_street, picked_up, set_aim, stars_shown, store_street, street_name, throw,
+  waste_the_giant,
 }
-import ./samples { fenced_row, giant_row, test_row, twin_row }
+import ./samples { fenced_row, giant_row, test_row, trampoline_link, twin_row }
 import ./town
 import ./design
 
 with test_tabs
-
-const picked_up = "Picked up where you left off."
 
 fn expect_afresh(tab: BrowserTab, number: town.StreetNumber) {
   plan = town.street_at(number)
   expect basket(tab) == plan.crop.map(heft => "{heft.name}") and news(tab) == plan.advice
   expect tab.is_visible("Came home: 0 of 3") and tab.is_disabled("Undo")
 }
-
-fn stars_shown(tab: BrowserTab) -> Int { tab.count(css(".verdict .earned")) }
 
 test "a reload picks up the street, which can still earn three stars, and a win forgets it" {
   tab = open_muted("/?street=1")
@@ -28,7 +25,7 @@ test "a reload picks up the street, which can still earn three stars, and a win 
   expect notes(tab)[3] == "Has a medium" and basket(tab) == ["small"] and aim_of(tab) == "30 44"
   expect news(tab) == "{picked_up} Gus threw the medium one on. Mabel kept it."
   throw(tab, -30, 44)
-  expect stars_shown(tab) == 3 and news(tab) == "You threw the small one. Walt kept it."
+  expect stars_shown(tab).size == 3 and news(tab) == "You threw the small one. Walt kept it."
 
   tab.reload()
   expect_afresh(tab, 1)
@@ -94,13 +91,12 @@ test "a hint or an Undo still costs its star when you come back, before the last
   wait(3s)
   expect news(tab).starts_with(picked_up) and tab.count(css(".golden-grass")) == 0
   throw(tab, -30, 44)
-  expect tab.texts(css(".verdict .earned")) == ["Emptied the basket", "Nothing came home"]
+  expect stars_shown(tab) == aided_stars
 }
 
 test "neighbors remember what they've seen, and a street with no route left still says so" {
   tab = open_muted("/?street=3")
-  tab.click("Zucchini 2, giant")
-  throw(tab, 25, 50)
+  waste_the_giant(tab)
   seen = tab.texts(css(".plates .habit"))
   tab.reload()
   wait(3s)
@@ -139,9 +135,7 @@ test "a throw that you left in the air stands, and the bare address opens it unt
 }
 
 test "the bare address opens a link's street, which doesn't join My streets" {
-  tab = open_muted(
-    "/?made=1.5465737420526f77.walt-small.you.hank-trampoline-middle.mabel-giant.end"
-  )
+  tab = open_muted(trampoline_link)
   await_street(tab)
   throw(tab, -30, 44)
   tab.visit("/")
@@ -149,7 +143,7 @@ test "the bare address opens a link's street, which doesn't join My streets" {
   expect street_name(tab) == "Test Row" and notes(tab)[0] == "Has a small"
   expect look_at_list(tab) == []
   throw(tab, 30, 59)
-  expect stars_shown(tab) == 3
+  expect stars_shown(tab).size == 3
 }
 
 test "a made street under another name is another street" {
@@ -174,7 +168,7 @@ test "the last tab to throw is remembered, and the other's screen stays as it wa
   third = open_bare()
   expect_only_the_giant_left(third)
   throw(third, 30, 59)
-  expect stars_shown(third) == 3 and basket(second) == ["giant"]
+  expect stars_shown(third).size == 3 and basket(second) == ["giant"]
 }
 
 test "a throw that wins one street replaces another tab's street, and leaves none" {
@@ -205,7 +199,7 @@ test "a hint in a tab that's behind costs its star when that tab comes back to t
   behind.reload()
   throw(behind, -30, 44)
   expect behind.is_visible("Not a zucchini left!")
-  expect not behind.texts(css(".verdict .earned")).has("No undo or hints")
+  expect not stars_shown(behind).has("No undo or hints")
 }
 
 // Returns a tab with one throw to go, whose game has had a hint in a second tab.
@@ -221,7 +215,7 @@ test "a hint in one tab costs its star in the tab that wins, but shows no golden
   wait(3s)
   expect first.count(css(".golden-grass")) == 0
   throw(first, -30, 44)
-  expect first.texts(css(".verdict .earned")) == ["Emptied the basket", "Nothing came home"]
+  expect stars_shown(first) == aided_stars
   first.click("Streets")
   expect first.name_of(css("a[href='/?street=1'] .stars")) == "2 of 3 stars"
   first.click("Close")
@@ -229,7 +223,7 @@ test "a hint in one tab costs its star in the tab that wins, but shows no golden
   first.click("Play again")
   throw(first, 30, 44)
   throw(first, -30, 44)
-  expect stars_shown(first) == 3
+  expect stars_shown(first).size == 3
 }
 
 test "it does on a made street too, even in a tab that had no throw yet" {
@@ -240,7 +234,7 @@ test "it does on a made street too, even in a tab that had no throw yet" {
   second.click("Hint")
   throw(first, -30, 44)
   throw(first, 30, 44)
-  expect stars_shown(first) == 2
+  expect stars_shown(first).size == 2
   expect first.stored(:local, "layout_progress") == `{"best":{"walt-small.you.gus.mabel-medium":2}}`
 }
 
@@ -250,7 +244,7 @@ test "another tab's hint counts only while its street stays the remembered one" 
   if each(true, false) { throw(open_tab("/?street=3"), 30, 44) } else { first.click("Start over") }
   if basket(first).size == 2 { throw(first, 30, 44) }
   throw(first, -30, 44)
-  expect first.texts(css(".verdict .earned")).has("No undo or hints")
+  expect stars_shown(first).has("No undo or hints")
 }
 
 test "a hint on the remembered street costs nothing on another" {
@@ -258,7 +252,7 @@ test "a hint on the remembered street costs nothing on another" {
   throw(other, 30, 44)
   _ = hinted_elsewhere()
   throw(other, 30, 59)
-  expect stars_shown(other) == 3
+  expect stars_shown(other).size == 3
 }
 
 // The form in which a game is saved. Each throw is a zucchini's number, an angle and a strength.
@@ -310,7 +304,7 @@ test "a game that can't be read opens afresh, with no message, and leaves no tra
   throw(tab, 30, 44)
   tab.reload()
   throw(tab, -30, 44)
-  expect stars_shown(tab) == 3
+  expect stars_shown(tab).size == 3
 }
 
 test "if the browser won't save, the game plays on, and no older one is picked up in its place" {

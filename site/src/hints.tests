@@ -1,14 +1,12 @@
 import test_tabs { BrowserTab, becomes_true, css, wait }
 import ./game { Game, Throw, Zucchini }
 import ./town
-import ./playing { basket, everything_saved, news, open_muted, set_aim, throw }
+import ./playing {
+  aided_stars, basket, everything_saved, get_hint, news, open_muted, pick_street, picked_up,
+  set_aim, stars_shown, throw, waste_the_giant, win_by_hints,
+}
 
 with test_tabs
-
-fn get_hint(tab: BrowserTab) {
-  tab.click("Hint")
-  expect becomes_true(5s, () => news(tab) != "Thinking it over…")
-}
 
 // The x of each blade, from a path of the form "M619 14v-23M620 14v-26".
 fn golden_spots(tab: BrowserTab) -> List<Int> {
@@ -27,7 +25,7 @@ test "a hint gilds the right yard for the zucchini in your hand, and goes when y
   throw(tab, -30, 44)
   expect tab.count(css(".golden-grass")) == 0
   throw(tab, 30, 44)
-  expect tab.texts(css(".verdict .earned")) == ["Emptied the basket", "Nothing came home"]
+  expect stars_shown(tab) == aided_stars
 }
 
 // The page surveys a street a little at a time, and by its own loop.
@@ -44,15 +42,8 @@ test "the golden grass is on every spot that a whole search finds, and on no oth
 test "following the hints wins every handmade street, and the first and last of the rest" {
   set_time_limit(300s)
   tab = open_muted("/?street={each([1, 2, 3, 4, 5, 6, 7, 8, 9, 10, 11, 12, 13, 60])}")
-  while not basket(tab).is_empty() {
-    set_aim(tab, 0, 25)
-    get_hint(tab)
-    tab.click("Aim for me")
-    tab.click("Throw")
-    tab.click("Skip")
-  }
-
-  expect tab.is_visible("Not a zucchini left!") and tab.is_visible("Came home: 0 of 3")
+  win_by_hints(tab)
+  expect tab.is_visible("Came home: 0 of 3")
 }
 
 test "the page says when no route is left, and not before" {
@@ -61,10 +52,8 @@ test "the page says when no route is left, and not before" {
   wait(3s)
   expect not tab.is_visible("No route left")
 
-  // Here June is the only one within reach of the giant, and this throw wastes her.
   tab.visit("/?street=3")
-  tab.click("Zucchini 2, giant")
-  throw(tab, 25, 50)
+  waste_the_giant(tab)
   expect becomes_true(3s, () => tab.is_visible("No route left"))
   tab.click("Undo the last throw")
   expect not tab.is_visible("No route left") and basket(tab) == ["small", "giant"]
@@ -72,8 +61,7 @@ test "the page says when no route is left, and not before" {
 
 test "a hint recommends nothing once no route is left, even for a size that could be delivered" {
   tab = open_muted("/?street=3")
-  tab.click("Zucchini 2, giant")
-  throw(tab, 25, 50)
+  waste_the_giant(tab)
   tab.click("Zucchini 1, small")
   get_hint(tab)
   expect tab.is_visible("No route left") and tab.count(css(".golden-grass")) == 0
@@ -84,17 +72,11 @@ test "a hint recommends nothing once no route is left, even for a size that coul
   expect tab.count(css(".golden-grass")) == 1
 }
 
-// On street 3, this leaves no route.
-fn waste_the_giant(tab: BrowserTab) {
-  tab.click("Zucchini 2, giant")
-  throw(tab, 25, 50)
-}
-
 fn stars_on_trying_again(tab: BrowserTab) -> Int {
   tab.click("Try again")
   throw(tab, 30, 44)
   throw(tab, 30, 59)
-  tab.count(css(".verdict .earned"))
+  stars_shown(tab).size
 }
 
 test "while No route left shows, Hint is grayed out, and neither it nor H does or costs anything" {
@@ -116,7 +98,7 @@ test "a press in the moment before No route left appears costs nothing" {
   expect not tab.is_visible("No route left")
   tab.click("Hint")
   expect becomes_true(3s, () => tab.is_visible("No route left"))
-  expect news(tab).starts_with("Picked up where you left off.")
+  expect news(tab).starts_with(picked_up)
   expect stars_on_trying_again(tab) == 3
 }
 
@@ -175,14 +157,13 @@ test "a press costs the third star just if a route is left, however soon it come
     expect game.throw(next, aim)
   }
 
-  expect tab.count(css(".verdict .earned")) == if leaves_route { 2 } else { 3 }
+  expect stars_shown(tab).size == if leaves_route { 2 } else { 3 }
 }
 
 test "a hint that's still being worked out doesn't follow you to another street" {
   tab = open_muted("/")
   tab.click("Hint")
-  tab.click("Streets")
-  tab.click(css("a", showing: "Marrow Mews"))
+  pick_street(tab, "Marrow Mews")
   wait(3s)
   expect tab.count(css(".golden-grass")) == 0
   tab.click("Zucchini 2, giant")

@@ -3,7 +3,7 @@
 import test_tabs { BrowserTab, css }
 import ./game { Game }
 import ./neighbors { Aim }
-import ./playing { aim_of, basket, news, open_muted, set_aim }
+import ./playing { aim_of, basket, news, open_muted, picked_up, set_aim, stars_shown }
 import ./routes { Reach }
 import ./street { Street }
 import ./town
@@ -128,10 +128,10 @@ fn Model.expect_shown(self, tab: BrowserTab, street_number: Int) {
   expect basket(tab) == left.map(number => "{@plan.crop[number].name}")
   expect tab.count(css(".street .zucchini")) == @plan.crop.size
   expect tab.is_visible("Came home: {game.homecomings()} of 3")
-  expect news(tab).starts_with("Picked up where you left off.") == @is_just_picked_up
+  expect news(tab).starts_with(picked_up) == @is_just_picked_up
   expect tab.is_disabled("Throw") == not @can_throw()
   expect tab.is_disabled("Undo") == not @can_undo()
-  expect tab.count(css(".verdict .earned")) == if @is_in_the_air { 0 } else { @stars() }
+  expect stars_shown(tab).size == if @is_in_the_air { 0 } else { @stars() }
   expect tab.stored(:local, "progress")
     == if @best_stars > 0 { "\{\"best\":\{\"{street_number}\":{@best_stars}}}" } else { none }
 

@@ -3,6 +3,11 @@ import test_tabs { BrowserTab, becomes_true, css, open_blank_tab }
 import ./design { Design }
 import ./link
 
+pub const picked_up = "Picked up where you left off."
+
+pub const all_stars: List<Text> = ["Emptied the basket", "Nothing came home", "No undo or hints"]
+pub const aided_stars: List<Text> = ["Emptied the basket", "Nothing came home"]
+
 // The simulated browser has no sound, so a muted page is much quicker to test.
 pub fn open_muted(address: Str) -> BrowserTab {
   tab = open_blank_tab()
@@ -24,10 +29,43 @@ pub fn set_aim(tab: BrowserTab, angle: Int, strength: Int) {
   tab.type("Strength", "{strength}")
 }
 
-pub fn throw(tab: BrowserTab, angle: Int, strength: Int) {
-  set_aim(tab, angle, strength)
+pub fn throw_as_aimed(tab: BrowserTab) {
   tab.click("Throw")
   tab.click("Skip")
+}
+
+pub fn throw(tab: BrowserTab, angle: Int, strength: Int) {
+  set_aim(tab, angle, strength)
+  throw_as_aimed(tab)
+}
+
+pub fn win_first_street(tab: BrowserTab) {
+  throw(tab, 30, 44)
+  throw(tab, -30, 44)
+}
+
+// On street 3, June is the only one within reach of the giant, so wasting her leaves no route.
+pub fn waste_the_giant(tab: BrowserTab) {
+  tab.click("Zucchini 2, giant")
+  throw(tab, 25, 50)
+}
+
+pub fn get_hint(tab: BrowserTab) {
+  tab.click("Hint")
+  expect becomes_true(5s, () => news(tab) != "Thinking it over…")
+}
+
+// Each throw has to be kept, so there's one for each zucchini.
+pub fn win_by_hints(tab: BrowserTab) {
+  for _ in basket(tab) {
+    // "Aim for me" is only offered while the pin is off the golden grass.
+    set_aim(tab, 0, 25)
+    get_hint(tab)
+    tab.click("Aim for me")
+    throw_as_aimed(tab)
+  }
+
+  expect tab.is_visible("Not a zucchini left!")
 }
 
 pub fn street_name(tab: BrowserTab) -> Text { tab.texts(css("hgroup h2")).join("") }

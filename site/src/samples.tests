@@ -36,6 +36,10 @@ pub const bouncy_row = Design {
   ],
 }
 
+// A link as a friend would send it. Its street is named "Test Row", and has bouncy_row's layout.
+pub const trampoline_link =
+  "/?made=1.5465737420526f77.walt-small.you.hank-trampoline-middle.mabel-giant.end"
+
 // Nothing reaches Mabel until June has hers.
 pub const twin_row = Design {
   name: "Twin Row",

@@ -1,6 +1,6 @@
 import test_tabs { BoundingBox, BrowserTab, css, open_blank_tab, wait }
 import ./town
-import ./playing { basket, open_muted, set_aim, street_name, throw }
+import ./playing { basket, open_muted, pick_street, set_aim, street_name, throw, win_first_street }
 
 with test_tabs
 
@@ -15,8 +15,7 @@ fn first_stars(tab: BrowserTab) -> Text {
 
 test "a win leads to the next street, which is where a later visit begins" {
   tab = open_muted("/")
-  throw(tab, 30, 44)
-  throw(tab, -30, 44)
+  win_first_street(tab)
   tab.click("Next street")
   expect street_name(tab) == "2. Hand-Me-Down Road" and basket(tab) == ["medium", "medium"]
   tab.back()
@@ -34,7 +33,8 @@ test "the best result is kept, even if you leave while the last one is in the ai
   tab.reload()
   expect first_stars(tab) == "3 of 3 stars"
 
-  for (angle, strength) in [(0, 30), (30, 44), (-30, 44)] { throw(tab, angle, strength) }
+  throw(tab, 0, 30)
+  win_first_street(tab)
   expect first_stars(tab) == "3 of 3 stars"
 }
 
@@ -50,8 +50,7 @@ test "the list shows the stars that were saved" {
 test "picking a street in the middle of a trip leaves that trip behind" {
   tab = open_muted("/")
   tab.click("Throw")
-  tab.click("Streets")
-  tab.click(css("a", showing: "Old Oak Way"))
+  pick_street(tab, "Old Oak Way")
   wait(10s)
   expect street_name(tab) == "7. Old Oak Way" and basket(tab) == ["small", "giant", "medium"]
   expect tab.count(css("dialog")) == 0 and tab.count(css(".tree")) == 1 and tab.is_disabled("Undo")

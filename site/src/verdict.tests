@@ -1,5 +1,8 @@
 import test_tabs { BrowserTab, becomes_true, css, wait }
-import ./playing { aim_of, basket, news, notes, open_muted, set_aim, stars_shown, throw }
+import ./playing {
+  aided_stars, aim_of, all_stars, basket, news, notes, open_muted, pick_street, set_aim,
+  stars_shown, throw, throw_as_aimed, win_by_hints, win_first_street,
+}
 
 with test_tabs
 
@@ -11,7 +14,7 @@ test "a faultless street earns three stars, once the last trip has been seen" {
   expect not tab.is_visible("Not a zucchini left!")
   wait(5s)
   expect tab.is_visible("Not a zucchini left!") and tab.is_disabled("Undo")
-  expect stars_shown(tab) == ["Emptied the basket", "Nothing came home", "No undo or hints"]
+  expect stars_shown(tab) == all_stars
   tab.click("Play again")
   expect basket(tab) == ["medium", "small"] and not tab.is_visible("Not a zucchini left!")
 }
@@ -19,8 +22,7 @@ test "a faultless street earns three stars, once the last trip has been seen" {
 test "a throw that comes home costs a star" {
   tab = open_muted("/")
   throw(tab, 0, 30)
-  throw(tab, 30, 44)
-  throw(tab, -30, 44)
+  win_first_street(tab)
   expect stars_shown(tab) == ["Emptied the basket", "No undo or hints"]
 }
 
@@ -30,14 +32,12 @@ test "Undo makes the neighbors forget, and costs a different star" {
   throw(tab, -30, 44)
   tab.click("Undo")
   expect tab.count(css(".watchful")) == 0 and tab.is_visible("Came home: 0 of 3")
-  throw(tab, 30, 44)
-  throw(tab, -30, 44)
-  expect stars_shown(tab) == ["Emptied the basket", "Nothing came home"]
+  win_first_street(tab)
+  expect stars_shown(tab) == aided_stars
 
   tab.click("Play again")
   expect tab.is_disabled("Undo")
-  throw(tab, 30, 44)
-  throw(tab, -30, 44)
+  win_first_street(tab)
   expect stars_shown(tab).size == 3
 }
 
@@ -110,19 +110,6 @@ test "the third throw to come home loses the street, until it's undone" {
   expect tab.is_visible("Came home: 0 of 3")
 }
 
-const all_stars: List<Text> = ["Emptied the basket", "Nothing came home", "No undo or hints"]
-const aided_stars: List<Text> = ["Emptied the basket", "Nothing came home"]
-
-fn win_first_street(tab: BrowserTab) {
-  throw(tab, 30, 44)
-  throw(tab, -30, 44)
-}
-
-fn throw_as_aimed(tab: BrowserTab) {
-  tab.click("Throw")
-  tab.click("Skip")
-}
-
 test "a hint still costs its star after Start over, until the street has been won" {
   tab = open_muted("/?street=3")
   tab.click("Zucchini 2, giant")
@@ -179,11 +166,8 @@ test "coming from another street clears a hint, but picking the one that you're 
   has_left = each(false, true)
   tab = open_muted("/?street=1")
   tab.click("Hint")
-  for name in ["Marrow Mews", "Welcome Lane"][if has_left { 0 } else { 1 }..] {
-    tab.click("Streets")
-    tab.click(css("a", showing: name))
-  }
-
+  if has_left { pick_street(tab, "Marrow Mews") }
+  pick_street(tab, "Welcome Lane")
   win_first_street(tab)
   expect stars_shown(tab) == if has_left { all_stars } else { aided_stars }
 }
@@ -205,14 +189,7 @@ test "Start over and R clear a hint and the aim after a win, even while it's in 
 test "Play again goes back to that street's own opening aim" {
   tab = open_muted("/?street=6")
   expect aim_of(tab) == "-30 44"
-  while not basket(tab).is_empty() {
-    set_aim(tab, 0, 25)
-    tab.click("Hint")
-    expect becomes_true(5s, () => tab.is_visible("Aim for me"))
-    tab.click("Aim for me")
-    throw_as_aimed(tab)
-  }
-
+  win_by_hints(tab)
   set_aim(tab, 10, 50)
   tab.click("Play again")
   expect aim_of(tab) == "-30 44"
