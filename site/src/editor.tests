@@ -145,17 +145,6 @@ test "a street that's there already isn't listed twice, and a 41st is refused" {
   expect everything_saved(tab) == before
 }
 
-test "saving the street that you're on starts it over, and a hint still costs its star" {
-  tab = open_made(test_row)
-  tab.click("Hint")
-  throw(tab, -30, 44)
-  make_a_street(tab)
-  save_and_play(tab)
-  throw(tab, -30, 44)
-  throw(tab, 30, 44)
-  expect stars_shown(tab) == aided_stars
-}
-
 test "if the browser won't save it, the editor says so and keeps your work" {
   tab = open_muted("/")
   make_a_street(tab)

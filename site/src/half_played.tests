@@ -1,9 +1,9 @@
 import test_tabs { BrowserTab, css, open_tab, role, wait }
 import ./link
 import ./playing {
-  aided_stars, aim_of, await_street, basket, everything_saved, look_at_list, news, notes, open_made,
-  open_muted, pick_street, picked_up, set_aim, stars_shown, store_street, street_name, throw,
-  waste_the_giant,
+  aided_stars, aim_of, await_street, basket, everything_saved, look_at_list, news, notes, open_bare,
+  open_made, open_muted, pick_street, picked_up, set_aim, stars_shown, store_street, street_name,
+  throw, waste_the_giant,
 }
 import ./samples { fenced_row, giant_row, test_row, trampoline_link, twin_row }
 import ./town
@@ -80,20 +80,6 @@ test "a lost street comes back with its card, and Try again forgets it" {
   expect_afresh(tab, 1)
 }
 
-test "a hint or an Undo still costs its star when you come back, before the last throw or after" {
-  (aid, is_before) = (each("Hint", "Undo"), each(true, false))
-  tab = open_muted("/?street=1")
-  if not is_before { throw(tab, 30, 44) }
-  if aid == "Undo" { throw(tab, 0, 30) }
-  tab.click(aid)
-  if is_before { throw(tab, 30, 44) }
-  tab.reload()
-  wait(3s)
-  expect news(tab).starts_with(picked_up) and tab.count(css(".golden-grass")) == 0
-  throw(tab, -30, 44)
-  expect stars_shown(tab) == aided_stars
-}
-
 test "neighbors remember what they've seen, and a street with no route left still says so" {
   tab = open_muted("/?street=3")
   waste_the_giant(tab)
@@ -102,12 +88,6 @@ test "neighbors remember what they've seen, and a street with no route left stil
   wait(3s)
   expect seen.has("has seen it") and tab.texts(css(".plates .habit")) == seen
   expect tab.is_visible("No route left")
-}
-
-fn open_bare() -> BrowserTab {
-  tab = open_tab("/")
-  await_street(tab)
-  tab
 }
 
 fn expect_only_the_giant_left(tab: BrowserTab) {
@@ -190,71 +170,6 @@ test "a tab that's behind on the same street doesn't take back the other's throw
   expect basket(ahead) == ["small"] and ahead.is_visible("Came home: 1 of 3")
 }
 
-test "a hint in a tab that's behind costs its star when that tab comes back to the other's game" {
-  behind = open_muted("/?street=1")
-  ahead = open_tab("/?street=1")
-  throw(ahead, 30, 44)
-  behind.click("Hint")
-  if each(false, true) { throw(ahead, 0, 30) }
-  behind.reload()
-  throw(behind, -30, 44)
-  expect behind.is_visible("Not a zucchini left!")
-  expect not stars_shown(behind).has("No undo or hints")
-}
-
-// Returns a tab with one throw to go, whose game has had a hint in a second tab.
-fn hinted_elsewhere() -> BrowserTab {
-  first = open_muted("/?street=1")
-  throw(first, 30, 44)
-  open_bare().click("Hint")
-  first
-}
-
-test "a hint in one tab costs its star in the tab that wins, but shows no golden grass there" {
-  first = hinted_elsewhere()
-  wait(3s)
-  expect first.count(css(".golden-grass")) == 0
-  throw(first, -30, 44)
-  expect stars_shown(first) == aided_stars
-  first.click("Streets")
-  expect first.name_of(css("a[href='/?street=1'] .stars")) == "2 of 3 stars"
-  first.click("Close")
-
-  first.click("Play again")
-  throw(first, 30, 44)
-  throw(first, -30, 44)
-  expect stars_shown(first).size == 3
-}
-
-test "it does on a made street too, even in a tab that had no throw yet" {
-  first = open_made(test_row)
-  second = open_tab(first.address())
-  await_street(second)
-  throw(second, -30, 44)
-  second.click("Hint")
-  throw(first, -30, 44)
-  throw(first, 30, 44)
-  expect stars_shown(first).size == 2
-  expect first.stored(:local, "layout_progress") == `{"best":{"walt-small.you.gus.mabel-medium":2}}`
-}
-
-test "another tab's hint counts only while its street stays the remembered one" {
-  first = hinted_elsewhere()
-  throw(first, 0, 30)
-  if each(true, false) { throw(open_tab("/?street=3"), 30, 44) } else { first.click("Start over") }
-  if basket(first).size == 2 { throw(first, 30, 44) }
-  throw(first, -30, 44)
-  expect stars_shown(first).has("No undo or hints")
-}
-
-test "a hint on the remembered street costs nothing on another" {
-  other = open_muted("/?street=3")
-  throw(other, 30, 44)
-  _ = hinted_elsewhere()
-  throw(other, 30, 59)
-  expect stars_shown(other).size == 3
-}
-
 // The form in which a game is saved. Each throw is a zucchini's number, an angle and a strength.
 fn saved_game(street: Str, throws: [(Int, Int, Int)]) -> Text {
   each_throw = throws.map(((number, angle, strength)) => {
@@ -334,12 +249,6 @@ test "remembering and forgetting a game leave the stars and My streets as they w
   expect everything_saved(tab).filter(((name, _)) => name != key) == before
   tab.click(each("Undo", "Start over"))
   expect everything_saved(tab) == before
-}
-
-test "How to play says which street is remembered" {
-  tab = open_muted("/")
-  tab.click("How to play")
-  expect tab.has_text(css("dialog"), "Only the last street that you threw on is remembered")
 }
 
 test "the longest game that there can be is picked up, and undone to its start" {

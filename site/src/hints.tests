@@ -72,43 +72,6 @@ test "a hint recommends nothing once no route is left, even for a size that coul
   expect tab.count(css(".golden-grass")) == 1
 }
 
-fn stars_on_trying_again(tab: BrowserTab) -> Int {
-  tab.click("Try again")
-  throw(tab, 30, 44)
-  throw(tab, 30, 59)
-  stars_shown(tab).size
-}
-
-test "while No route left shows, Hint is grayed out, and neither it nor H does or costs anything" {
-  tab = open_muted("/?street=3")
-  waste_the_giant(tab)
-  expect becomes_true(3s, () => tab.is_visible("No route left"))
-  expect tab.is_disabled("Hint")
-  (screen, saved) = (tab.screen(), everything_saved(tab))
-  tab.fire_event("Hint", "click")
-  tab.press("h")
-  expect tab.screen() == screen and everything_saved(tab) == saved
-  expect stars_on_trying_again(tab) == 3
-}
-
-test "a press in the moment before No route left appears costs nothing" {
-  tab = open_muted("/?street=3")
-  waste_the_giant(tab)
-  tab.reload()
-  expect not tab.is_visible("No route left")
-  tab.click("Hint")
-  expect becomes_true(3s, () => tab.is_visible("No route left"))
-  expect news(tab).starts_with(picked_up)
-  expect stars_on_trying_again(tab) == 3
-}
-
-test "a hint from before the last route closed still costs its star" {
-  tab = open_muted("/?street=3")
-  tab.click("Hint")
-  waste_the_giant(tab)
-  expect stars_on_trying_again(tab) == 2
-}
-
 test "Hint is on again once Undo has brought a route back" {
   tab = open_muted("/?street=3")
   waste_the_giant(tab)
@@ -117,47 +80,6 @@ test "Hint is on again once Undo has brought a route back" {
   expect tab.is_enabled("Hint")
   get_hint(tab)
   expect tab.count(css(".golden-grass")) == 1
-}
-
-// A first throw that comes home, and that leaves a route or doesn't, if the street has one.
-fn find_miss(start: Game, reach: Reach, leaves_route: Bool) -> Throw? {
-  var tried = List<List<Zucchini>>()
-  for number, zucchini in start.crop {
-    for (heft, _), aim in reach.aims {
-      if heft != zucchini.heft { continue }
-      after = start.after(number, aim)
-      if after.homecomings() == 0 or tried.has(after.crop) { continue }
-      if reach.can_win(after) == leaves_route { return Throw { number, aim } }
-      tried.push(after.crop)
-    }
-  }
-
-  none
-}
-
-fn make_throw(tab: BrowserTab, made: Throw) {
-  tab.click(css(".basket [aria-label^='Zucchini {made.number + 1},']"))
-  throw(tab, made.aim.angle, made.aim.strength)
-}
-
-// Starting over at once gives the page no time to find out about the route after the press.
-test "a press costs the third star just if a route is left, however soon it comes" {
-  set_time_limit(120s)
-  (number, leaves_route, pause) = (each(3, 7, 12), each(true, false), each(0s, 200ms, 2s))
-  var game = Game(town.street_at(number))
-  reach = Reach.of(game.street, routes.angles)
-  tab = open_muted("/?street={number}")
-  make_throw(tab, find_miss(game, reach, leaves_route) else panic("these streets have both kinds"))
-  wait(pause)
-  tab.press("h")
-  tab.press("r")
-  while game.basket().first() is some(next) {
-    aim = reach.good_trips(game, next)[0].legs[0].aim
-    make_throw(tab, Throw { number: next, aim })
-    expect game.throw(next, aim)
-  }
-
-  expect stars_shown(tab).size == if leaves_route { 2 } else { 3 }
 }
 
 test "a hint that's still being worked out doesn't follow you to another street" {

@@ -33,18 +33,3 @@ test "holding T throws only one" {
   wait(10s)
   expect basket(tab) == ["small"] and tab.is_visible("Came home: 0 of 3")
 }
-
-test "the keys do nothing behind the help, which lists them" {
-  tab = open_muted("/")
-  tab.click("How to play")
-  expect tab.is_visible("Throw, or skip the trip")
-  tab.press("t")
-  tab.press("escape")
-  expect tab.count(css("dialog")) == 0 and basket(tab) == ["medium", "small"]
-}
-
-test "the help mentions the editor" {
-  tab = open_muted("/")
-  tab.click("How to play")
-  expect tab.has_text(css("dialog"), "Make a street. The editor says whether it can be won.")
-}

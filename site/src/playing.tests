@@ -1,5 +1,5 @@
 // What the page tests have in common.
-import test_tabs { BrowserTab, becomes_true, css, open_blank_tab }
+import test_tabs { BrowserTab, becomes_true, css, open_blank_tab, open_tab }
 import ./design { Design }
 import ./link
 
@@ -95,6 +95,13 @@ pub fn await_street(tab: BrowserTab) {
 
 pub fn open_made(made: Design) -> BrowserTab {
   tab = open_muted("{link.address(made)}")
+  await_street(tab)
+  tab
+}
+
+// A new tab at the bare address, which shares the others' storage.
+pub fn open_bare() -> BrowserTab {
+  tab = open_tab("/")
   await_street(tab)
   tab
 }

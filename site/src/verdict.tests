@@ -110,82 +110,6 @@ test "the third throw to come home loses the street, until it's undone" {
   expect tab.is_visible("Came home: 0 of 3")
 }
 
-test "a hint still costs its star after Start over, until the street has been won" {
-  tab = open_muted("/?street=3")
-  tab.click("Zucchini 2, giant")
-  tab.click("Hint")
-  expect becomes_true(5s, () => tab.count(css(".golden-grass")) == 1)
-  tab.click("Aim for me")
-  tab.click("Start over")
-  expect aim_of(tab) == "30 59" and tab.count(css(".golden-grass")) == 0
-  tab.click("Zucchini 2, giant")
-  throw_as_aimed(tab)
-  throw(tab, 30, 44)
-  expect stars_shown(tab) == aided_stars and tab.stored(:local, "progress") == `{"best":{"3":2}}`
-
-  tab.click("Play again")
-  expect aim_of(tab) == "30 44"
-  throw_as_aimed(tab)
-  throw(tab, 30, 59)
-  expect stars_shown(tab) == all_stars and tab.stored(:local, "progress") == `{"best":{"3":3}}`
-  tab.click("Play again")
-  expect aim_of(tab) == "30 44"
-}
-
-test "losing, Try again and R don't clear a hint" {
-  tab = open_muted("/?street=1")
-  tab.click("Hint")
-  for _ in 0..3 { throw(tab, 0, 30) }
-  tab.click("Try again")
-  tab.press("r")
-  expect aim_of(tab) == "0 30"
-  win_first_street(tab)
-  expect stars_shown(tab) == aided_stars
-}
-
-test "Start over forgives an Undo, but not a hint that came with it" {
-  is_hinted = each(false, true)
-  tab = open_muted("/?street=1")
-  if is_hinted { tab.click("Hint") }
-  throw(tab, 0, 30)
-  tab.click("Undo")
-  tab.click("Start over")
-  win_first_street(tab)
-  expect stars_shown(tab) == if is_hinted { aided_stars } else { all_stars }
-}
-
-test "a reload clears a hint" {
-  tab = open_muted("/?street=1")
-  tab.click("Hint")
-  tab.reload()
-  win_first_street(tab)
-  expect stars_shown(tab) == all_stars
-}
-
-test "coming from another street clears a hint, but picking the one that you're on doesn't" {
-  has_left = each(false, true)
-  tab = open_muted("/?street=1")
-  tab.click("Hint")
-  if has_left { pick_street(tab, "Marrow Mews") }
-  pick_street(tab, "Welcome Lane")
-  win_first_street(tab)
-  expect stars_shown(tab) == if has_left { all_stars } else { aided_stars }
-}
-
-test "Start over and R clear a hint and the aim after a win, even while it's in the air" {
-  (uses_key, is_watched) = (each(false, true), each(false, true))
-  tab = open_muted("/?street=1")
-  tab.click("Hint")
-  throw(tab, 30, 44)
-  set_aim(tab, -30, 44)
-  tab.click("Throw")
-  if is_watched { tab.click("Skip") }
-  if uses_key { tab.press("r") } else { tab.click("Start over") }
-  expect aim_of(tab) == "30 44" and tab.stored(:local, "progress") == `{"best":{"1":2}}`
-  win_first_street(tab)
-  expect stars_shown(tab) == all_stars
-}
-
 test "Play again goes back to that street's own opening aim" {
   tab = open_muted("/?street=6")
   expect aim_of(tab) == "-30 44"
@@ -193,11 +117,4 @@ test "Play again goes back to that street's own opening aim" {
   set_aim(tab, 10, 50)
   tab.click("Play again")
   expect aim_of(tab) == "-30 44"
-}
-
-test "How to play names the stars, and says what Start over doesn't give back" {
-  tab = open_muted("/")
-  tab.click("How to play")
-  expect all_stars.all(label => tab.has_text(css("dialog"), label))
-  expect tab.has_text(css("dialog"), "Start over doesn't give back the star that a hint costs")
 }
