@@ -1,9 +1,9 @@
-import test_tabs { BrowserTab, becomes_true, css, wait }
+import test_tabs { BrowserTab, css, wait }
 import ./playing {
-  aided_stars, aim_of, await_street, basket, everything_saved, news, notes, open_made, open_muted,
-  pick_street, place_of, set_aim, stars_shown, street_name, throw, win_by_hints,
+  aim_of, await_street, basket, everything_saved, notes, open_made, open_muted, pick_street,
+  place_of, set_aim, stars_shown, street_name, throw,
 }
-import ./samples { bouncy_row, fenced_row, giant_row, test_row, trampoline_link, twin_row }
+import ./samples { bouncy_row, fenced_row, test_row, trampoline_link }
 
 with test_tabs
 
@@ -22,24 +22,6 @@ test "a link opens its street, whose win has no next street and earns nothing on
   expect tab.stored(:local, "progress") is none
   expect tab.stored(:local, "layout_progress")
     == `{"best":{"walt-small.you.hank-trampoline-middle.mabel-giant":3}}`
-}
-
-test "a reload picks up a made street, and Back opens it afresh after a throw elsewhere" {
-  tab = open_made(test_row)
-  throw(tab, -30, 44)
-  tab.reload()
-  await_street(tab)
-  expect basket(tab) == ["medium"]
-
-  tab.click("Hint")
-  pick_street(tab, "Marrow Mews")
-  throw(tab, 30, 44)
-  tab.back()
-  await_street(tab)
-  expect street_name(tab) == "Test Row" and basket(tab) == ["small", "medium"]
-  throw(tab, -30, 44)
-  throw(tab, 30, 44)
-  expect stars_shown(tab).size == 3
 }
 
 test "a link that's refused says why, offers the list, and changes nothing that's saved" {
@@ -133,24 +115,7 @@ test "there's nothing to play while a link is checked, and leaving stops the che
   expect street_name(tab) == "3. Marrow Mews"
 }
 
-test "one twin can open the way for the other, or close it" {
-  tab = open_made(twin_row)
-  throw(tab, 31, 60)
-  throw(tab, 31, 60)
-  expect tab.is_visible("Not a zucchini left!")
-
-  tab.click("Start over")
-  throw(tab, 30, 47)
-  expect news(tab) == "You threw the medium one. June kept it."
-  throw(tab, 30, 47)
-  expect news(tab) == "June threw the medium one on. June got it a second time, and sent it home."
-  expect becomes_true(3s, () => tab.is_visible("No route left"))
-}
-
-test "following the hints wins a street of five giants" {
-  set_time_limit(120s)
-  tab = open_made(giant_row)
-  expect basket(tab).size == 5
-  win_by_hints(tab)
-  expect stars_shown(tab) == aided_stars
+test "an address that names no street opens the first" {
+  tab = open_muted("/?street={each("0", "-3", "61", "elm", "99999999999999999999")}")
+  expect street_name(tab) == "1. Welcome Lane"
 }

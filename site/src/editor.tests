@@ -4,8 +4,8 @@ import ./editing {
 }
 import ./link
 import ./playing {
-  aided_stars, aim_of, await_street, basket, delete_street, everything_saved, listed, look_at_list,
-  news, open_made, open_muted, place_of, stars_shown, store_street, street_name, throw,
+  aim_of, await_street, basket, delete_street, everything_saved, listed, look_at_list, news,
+  open_made, open_muted, place_of, stars_shown, store_street, street_name, throw,
 }
 import ./samples { bouncy_row, test_row, twin_row }
 

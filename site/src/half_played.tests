@@ -1,9 +1,9 @@
 import test_tabs { BrowserTab, css, open_tab, role, wait }
 import ./link
 import ./playing {
-  aided_stars, aim_of, await_street, basket, everything_saved, look_at_list, news, notes, open_bare,
-  open_made, open_muted, pick_street, picked_up, set_aim, stars_shown, store_street, street_name,
-  throw, waste_the_giant,
+  aim_of, await_street, basket, everything_saved, look_at_list, news, notes, open_bare, open_made,
+  open_muted, pick_street, picked_up, set_aim, stars_shown, store_street, street_name, throw,
+  waste_the_giant,
 }
 import ./samples { fenced_row, giant_row, test_row, trampoline_link, twin_row }
 import ./town
@@ -263,4 +263,22 @@ test "the longest game that there can be is picked up, and undone to its start" 
   expect tab.is_visible("It's zucchini for dinner")
   for _ in 0..7 { tab.click("Undo") }
   expect basket(tab).size == 5 and tab.is_disabled("Undo") and tab.stored(:local, key) is none
+}
+
+test "a reload picks up a made street, and Back opens it afresh after a throw elsewhere" {
+  tab = open_made(test_row)
+  throw(tab, -30, 44)
+  tab.reload()
+  await_street(tab)
+  expect basket(tab) == ["medium"]
+
+  tab.click("Hint")
+  pick_street(tab, "Marrow Mews")
+  throw(tab, 30, 44)
+  tab.back()
+  await_street(tab)
+  expect street_name(tab) == "Test Row" and basket(tab) == ["small", "medium"]
+  throw(tab, -30, 44)
+  throw(tab, 30, 44)
+  expect stars_shown(tab).size == 3
 }

@@ -1,9 +1,10 @@
 import test_tabs { BrowserTab, becomes_true, css, wait }
-import ./game { Game, Throw, Zucchini }
+import ./game { Game }
+import ./samples { giant_row, twin_row }
 import ./town
 import ./playing {
-  aided_stars, basket, everything_saved, get_hint, news, open_muted, pick_street, picked_up,
-  set_aim, stars_shown, throw, waste_the_giant, win_by_hints,
+  aided_stars, basket, get_hint, news, open_made, open_muted, pick_street, stars_shown, throw,
+  waste_the_giant, win_by_hints,
 }
 
 with test_tabs
@@ -91,4 +92,26 @@ test "a hint that's still being worked out doesn't follow you to another street"
   tab.click("Zucchini 2, giant")
   get_hint(tab)
   expect golden_spots(tab).all(x => 400 < x < 600)
+}
+
+test "following the hints wins a street of five giants" {
+  set_time_limit(120s)
+  tab = open_made(giant_row)
+  expect basket(tab).size == 5
+  win_by_hints(tab)
+  expect stars_shown(tab) == aided_stars
+}
+
+test "one twin can open the way for the other, or close it" {
+  tab = open_made(twin_row)
+  throw(tab, 31, 60)
+  throw(tab, 31, 60)
+  expect tab.is_visible("Not a zucchini left!")
+
+  tab.click("Start over")
+  throw(tab, 30, 47)
+  expect news(tab) == "You threw the medium one. June kept it."
+  throw(tab, 30, 47)
+  expect news(tab) == "June threw the medium one on. June got it a second time, and sent it home."
+  expect becomes_true(3s, () => tab.is_visible("No route left"))
 }

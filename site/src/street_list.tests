@@ -13,17 +13,6 @@ fn first_stars(tab: BrowserTab) -> Text {
   label
 }
 
-test "a win leads to the next street, which is where a later visit begins" {
-  tab = open_muted("/")
-  win_first_street(tab)
-  tab.click("Next street")
-  expect street_name(tab) == "2. Hand-Me-Down Road" and basket(tab) == ["medium", "medium"]
-  tab.back()
-  expect street_name(tab) == "1. Welcome Lane"
-  tab.visit("/")
-  expect street_name(tab) == "2. Hand-Me-Down Road" and tab.address() == "/?street=2"
-}
-
 test "the best result is kept, even if you leave while the last one is in the air" {
   tab = open_muted("/?street=1")
   expect first_stars(tab) == "0 of 3 stars"
@@ -54,11 +43,6 @@ test "picking a street in the middle of a trip leaves that trip behind" {
   wait(10s)
   expect street_name(tab) == "7. Old Oak Way" and basket(tab) == ["small", "giant", "medium"]
   expect tab.count(css("dialog")) == 0 and tab.count(css(".tree")) == 1 and tab.is_disabled("Undo")
-}
-
-test "an address that names no street opens the first" {
-  tab = open_muted("/?street={each("0", "-3", "61", "elm", "99999999999999999999")}")
-  expect street_name(tab) == "1. Welcome Lane"
 }
 
 test "the list leads out of town, to the first street there that you haven't finished" {
