@@ -61,7 +61,7 @@ test "a link opens with punctuation stuck to it, and Copy link leaves that off" 
   expect (tab.copied() else "").ends_with(trampoline_link)
 }
 
-test "it's the same street as without, with the same game and the same place in the list" {
+test "a link with punctuation stuck to it has the same game and place in the list as one without" {
   tab = open_muted("{trampoline_link})")
   await_street(tab)
   tab.click("Keep this street")
@@ -77,7 +77,7 @@ test "it's the same street as without, with the same game and the same place in 
   expect notes(tab)[0] == "Has a small" and not tab.is_visible("Keep this street")
 }
 
-test "a link with anything else stuck to it is refused, as is one that's cut short" {
+test "a link is refused if it's cut short, or if more than punctuation is stuck to it" {
   (ending, heading) = each(
     (".en)", "This link is cut short"),
     (".endx", "This link is cut short"),
@@ -115,7 +115,7 @@ test "there's nothing to play while a link is checked, and leaving stops the che
   expect street_name(tab) == "3. Marrow Mews"
 }
 
-test "an address that names no street opens the first" {
+test "with nothing saved, an address that names no street opens the first" {
   tab = open_muted("/?street={each("0", "-3", "61", "elm", "99999999999999999999")}")
   expect street_name(tab) == "1. Welcome Lane"
 }

@@ -127,7 +127,7 @@ test "a wish that has to wait its turn can be filled, and only those that can't 
   ]
 }
 
-test "a street that's there already isn't listed twice, and a 41st is refused" {
+test "saving a street that's in My streets doesn't list it twice, and a 41st is refused" {
   tab = open_made(test_row)
   store_street(tab, test_row, 1)
   for rank in 2..=40 {
@@ -145,7 +145,7 @@ test "a street that's there already isn't listed twice, and a 41st is refused" {
   expect everything_saved(tab) == before
 }
 
-test "if the browser won't save it, the editor says so and keeps your work" {
+test "if the browser won't save a street, the editor says so and keeps your work" {
   tab = open_muted("/")
   make_a_street(tab)
   tab.set_storage_full(true)

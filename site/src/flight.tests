@@ -27,7 +27,7 @@ test "a throw to the left mirrors one to the right" (heft: Heft) {
   expect right - 300 == 300 - left and right > 400
 }
 
-test "the heavier it is, the sooner it comes down" {
+test "the heavier a zucchini is, the sooner it comes down" {
   [small, medium, giant] = Heft.all.map(heft => lob(open_ground(), heft, 100, 30, 50).rest.x) else {
     panic("there are three sizes")
   }
@@ -57,7 +57,7 @@ test "a trampoline sends a giant higher than it was thrown, and a small one lowe
   }
 }
 
-test "one that's thrown straight up from a trampoline comes to rest on it" (heft: Heft) {
+test "a zucchini that's thrown straight up from a trampoline comes to rest on it" (heft: Heft) {
   on_mat = Spot { x: 300, height: 26 }
   expect fly(with_prop(:trampoline, 300), heft, on_mat, Aim { angle: 0, strength: 50 }).rest
     == on_mat
@@ -69,7 +69,7 @@ test "a treetop drops what hits it" {
 }
 
 // No throw on the 60 streets does this, but Priya's can on a made one.
-test "one that's wedged between a treetop and the end wall soon drops to the grass" {
+test "a zucchini that's wedged between a treetop and the end wall soon drops to the grass" {
   flight = lob(with_prop(:tree, 1120), :giant, 975, 14, 76)
   expect flight.rest == Spot { x: 1176 } and flight.path.size < 5 * steps_a_second
   expect flight.path[flight.path.size - 1].y.is_near(radius_of(:giant), 0.5)

@@ -1,4 +1,4 @@
-// One attempt at a street: where each zucchini is, who has had it, and the throws so far.
+// A game of one street: where each zucchini is, who has had it, and the throws so far.
 import ./flight
 import ./neighbors { Aim, Neighbor }
 import ./street { Heft, Street, Wish }

@@ -23,7 +23,7 @@ test "a neighbor doesn't keep the wrong size" {
   expect game.turns[0].trip.passers().first() == :june and game.basket() == [0]
 }
 
-test "one that has been kept can't be thrown again" {
+test "a zucchini that has been kept can't be thrown again" {
   var game = Game(relay_row)
   expect game.throw(0, next_door)
   expect not game.throw(0, next_door) and not game.throw(2, next_door)
@@ -36,7 +36,7 @@ test "neighbors remember a zucchini from one throw to the next, but not its twin
   expect game.turns[1].trip.ending == :returned(:june)
 }
 
-test "the third to come home loses the street" {
+test "the third throw to come home loses the street" {
   var game = Game(relay_row)
   expect game.throw(0, fumble) and game.throw(1, fumble) and game.standing() == :playing
   expect game.throw(0, fumble) and game.standing() == :lost

@@ -16,13 +16,13 @@ test "How to play says which street is remembered" {
   expect tab.has_text(css("dialog"), "Only the last street that you threw on is remembered")
 }
 
-test "the help mentions the editor" {
+test "How to play mentions the editor" {
   tab = open_muted("/")
   tab.click("How to play")
   expect tab.has_text(css("dialog"), "Make a street. The editor says whether it can be won.")
 }
 
-test "the keys do nothing behind the help, which lists them" {
+test "the keys do nothing behind How to play, which lists them" {
   tab = open_muted("/")
   tab.click("How to play")
   expect tab.is_visible("Throw, or skip the trip")

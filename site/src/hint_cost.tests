@@ -82,7 +82,7 @@ test "Start over and R clear a hint and the aim after a win, even while it's in 
   expect stars_shown(tab) == all_stars
 }
 
-test "a reload clears a hint" {
+test "a reload clears a hint on a street that isn't remembered" {
   tab = open_muted("/?street=1")
   tab.click("Hint")
   tab.reload()
@@ -90,7 +90,7 @@ test "a reload clears a hint" {
   expect stars_shown(tab) == all_stars
 }
 
-test "coming from another street clears a hint, but picking the one that you're on doesn't" {
+test "a hint on a street that isn't remembered is cleared by leaving, but not by picking it again" {
   has_left = each(false, true)
   tab = open_muted("/?street=1")
   tab.click("Hint")
@@ -119,7 +119,7 @@ test "while No route left shows, Hint is grayed out, and neither it nor H does o
   expect stars_on_trying_again(tab) == 3
 }
 
-test "a press in the moment before No route left appears costs nothing" {
+test "pressing Hint in the moment before No route left appears costs nothing" {
   tab = open_muted("/?street=3")
   waste_the_giant(tab)
   tab.reload()
@@ -159,7 +159,7 @@ fn make_throw(tab: BrowserTab, made: Throw) {
 }
 
 // Starting over at once gives the page no time to find out about the route after the press.
-test "a press costs the third star just if a route is left, however soon it comes" {
+test "pressing Hint costs the third star just if a route is left, however soon it comes" {
   set_time_limit(120s)
   (number, leaves_route, pause) = (each(3, 7, 12), each(true, false), each(0s, 200ms, 2s))
   var game = Game(town.street_at(number))
@@ -228,7 +228,7 @@ test "a hint in one tab costs its star in the tab that wins, but shows no golden
   expect stars_shown(first).size == 3
 }
 
-test "it does on a made street too, even in a tab that had no throw yet" {
+test "another tab's hint costs its star on a made street, even in a tab that had no throw yet" {
   first = open_made(test_row)
   second = open_tab(first.address())
   await_street(second)

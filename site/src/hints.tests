@@ -102,7 +102,7 @@ test "following the hints wins a street of five giants" {
   expect stars_shown(tab) == aided_stars
 }
 
-test "one twin can open the way for the other, or close it" {
+test "one twin can open the way for the other, or leave it no route" {
   tab = open_made(twin_row)
   throw(tab, 31, 60)
   throw(tab, 31, 60)

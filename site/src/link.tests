@@ -62,7 +62,7 @@ test "a code with a word out of place is garbled" {
   expect read("1.41.walt-small.you.{yard}.june.end") fails Refusal.garbled
 }
 
-test "so is one of another form, with a name that isn't text, or with more after its end" {
+test "a code is garbled if it has another form, a name that isn't text, or more after its end" {
   code =
     each("2.41.walt-small.you.gus.end", "1.ff.walt-small.you.gus.end", "end", "{test_row_code}.gus")
   expect read(code) fails Refusal.garbled

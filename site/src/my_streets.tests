@@ -25,7 +25,7 @@ test "a link's street is listed only once it's kept, with the stars that it has 
   expect tab.is_visible("0 stars so far")
 }
 
-test "the newest is first, and picking one opens it" {
+test "the newest of My streets is first, and picking one opens it" {
   tab = open_made(twin_row)
   store_street(tab, test_row, 10)
   store_street(tab, bouncy_row, 9)
@@ -55,7 +55,7 @@ test "Delete asks first, and keeps the stars and the other streets" {
   expect look_at_list(tab) == ["Test Row, 3 of 3 stars", "Twin Row, 0 of 3 stars"]
 }
 
-test "there's room for a 40th, but a 41st is refused, and none is dropped" {
+test "My streets has room for a 40th, but a 41st is refused, and none is dropped" {
   tab = open_made(twin_row)
   for rank in 1..=39 {
     store_street(tab, Design { ..test_row, name: "Row {rank}" }, rank)
@@ -72,7 +72,7 @@ test "there's room for a 40th, but a 41st is refused, and none is dropped" {
   expect everything_saved(tab) == before and tab.is_visible("Keep this street")
 }
 
-test "a browser that won't save says so" {
+test "Keep this street says so if the browser won't save" {
   tab = open_made(twin_row)
   tab.set_storage_full(true)
   tab.click("Keep this street")
@@ -94,7 +94,7 @@ test "tabs that are open at the same time keep each other's streets and stars" {
   expect one.is_visible("Keep this street") and look_at_list(other) == ["Twin Row, 3 of 3 stars"]
 }
 
-test "a damaged street isn't listed, look_at_list, and one that was put there by hand still has to be won" {
+test "a damaged street isn't listed, and one that was put there by hand still has to be won" {
   tab = open_muted("/")
   tab.store(:local, "my_street/1.41.walt-small.you.walt.end", "3")
   tab.store(:local, key_of(twin_row), "first")

@@ -38,7 +38,7 @@ test "the binoculars agree with every stop of every trip, on every street" {
   }
 }
 
-test "they still agree for every zucchini, once wishes are filled and neighbors remember" (
+test "the binoculars agree with every trip once wishes are filled and neighbors remember" (
   street_number: StreetNumber,
   throws: List<(u8, Aim)>,
 ) {
@@ -49,7 +49,7 @@ test "they still agree for every zucchini, once wishes are filled and neighbors 
   }
 }
 
-test "one can stop on the very edge of a trampoline, and no farther out" {
+test "a zucchini can stop on the very edge of a trampoline, and no farther out" {
   game = Game(town.street_at(52))
   made = game.foresee(1, Aim { angle: -27, strength: 49 })
   expect made.heft == :medium and made.legs[0].to == Spot { x: 117, height: 26 }

@@ -160,13 +160,13 @@ test "the hints agree with a plain search in every position of every street" {
 }
 
 // None of the 60 has a position in which one twin has to wait for the other, but this one does.
-test "they agree where the order of two twins matters" {
+test "the hints agree with a plain search where the order of two twins matters" {
   set_time_limit(120s)
   wishes = [Wish { neighbor: :priya, heft: :medium }, Wish { neighbor: :walt, heft: :medium }]
   expect_agreement_everywhere(Street { ..town.street_at(10), wishes, crop: [:medium, :medium] })
 }
 
-test "with every throw of yours, they agree all through a game" (
+test "given every throw of yours, the hints agree with a plain search all through a game" (
   street_number: StreetNumber,
   picks: [u16; 6],
 ) {
@@ -215,7 +215,7 @@ test "a made street's trial agrees with a plain search on a win, and on the wish
   expect trial.is_won() == trial.unfilled().is_empty()
 }
 
-test "the hints agree all through a game of five giants" (picks: [u16; 6]) {
+test "the hints agree with a plain search all through a game of five giants" (picks: [u16; 6]) {
   set_time_limit(300s)
   expect_agreement_through_game(design.street_of(samples.giant_row.layout), picks)
 }

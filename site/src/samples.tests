@@ -1,4 +1,4 @@
-// Made streets for tests: those of the ticket's cases, and any number of others.
+// Made streets for tests: a few that are written out, and any number of random ones.
 import random
 import ./design { Design, Layout, Place, Thing, ThingKind, Yard }
 import ./neighbors { Neighbor }

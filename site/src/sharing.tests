@@ -30,7 +30,7 @@ LockedClipboard is Copier {
   fn copy_text(self, _text: Str) -> Copier.copy_text { :refused }
 }
 
-test "if the browser won't copy it, the page shows it" with Copier = LockedClipboard {} {
+test "if the browser won't copy a link, the page shows it" with Copier = LockedClipboard {} {
   tab = open_made(bouncy_row)
   tab.click("Copy link")
   expect tab.value("Link").starts_with("http") and tab.value("Link").ends_with(tab.address())

@@ -8,14 +8,14 @@ pub fn finished(take layout: Layout) -> Trial {
   trial
 }
 
-test "the ticket's winnable streets are won" {
+test "a trial wins each sample street that can be won" {
   made = each(test_row, bouncy_row, twin_row, giant_row)
   trial = finished(made.layout)
   expect trial.unfilled() == [] and trial.playable(" {made.name} ")?.design == made
   expect trial.playable(" ") is none
 }
 
-test "just the wishes that can't be filled are named" {
+test "a trial names just the wishes that can't be filled" {
   mabels = Wish { neighbor: :mabel, heft: :medium }
   expect finished(fenced_row.layout).unfilled() == [mabels]
   expect finished(fenced_row.layout).playable("Test Row") is none

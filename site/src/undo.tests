@@ -7,7 +7,7 @@ import ./playing {
 
 with test_tabs
 
-test "Undo makes the neighbors forget, and costs a different star" {
+test "Undo makes the neighbors forget, and costs the third star alone" {
   tab = open_muted("/")
   expect tab.is_disabled("Undo")
   throw(tab, -30, 44)
@@ -56,7 +56,7 @@ fn expect_no_undo_on_trip(tab: BrowserTab, angle: Int, strength: Int) {
   }
 }
 
-test "there's no Undo while the last one is on its trip, whether it will come home or win" {
+test "there's no Undo while the last zucchini is on its trip, whether it will come home or win" {
   set_time_limit(120s)
   tab = open_muted("/?street=1")
   set_aim(tab, 30, 44)
@@ -70,7 +70,7 @@ test "there's no Undo while the last one is on its trip, whether it will come ho
   expect tab.is_disabled("Undo") and stars_shown(tab) == ["Emptied the basket", "No undo or hints"]
 }
 
-test "a last one that loses the street can be undone once it has come home" {
+test "a last zucchini that loses the street can be undone once it has come home" {
   set_time_limit(120s)
   tab = open_muted("/?street=1")
   throw(tab, 30, 44)
