@@ -1,9 +1,13 @@
 import test_tabs { BrowserTab, css, wait }
+import ./design { Design }
+import ./editing { can_be_won, findings, make_a_street }
+import ./link
 import ./playing {
-  aim_of, await_street, basket, everything_saved, notes, open_made, open_muted, pick_street,
-  place_of, set_aim, stars_shown, street_name, throw,
+  aim_of, await_street, basket, checking, everything_saved, notes, open_made, open_muted,
+  pick_street, place_of, set_aim, stars_shown, street_name, throw,
 }
-import ./samples { bouncy_row, fenced_row, test_row, trampoline_link }
+import ./samples { bouncy_row, fenced_row, test_row, trampoline_link, w_code }
+import ./town
 
 with test_tabs
 
@@ -109,7 +113,7 @@ test "there's nothing to play while a link is checked, and leaving stops the che
   tab = open_muted("/")
   tab.set_frame_rate(1)
   tab.visit("{link.address(fenced_row)}")
-  expect tab.is_visible("Checking that this street can be won…") and not tab.is_visible("Throw")
+  expect tab.is_visible(checking) and not tab.is_visible("Throw")
   pick_street(tab, "Marrow Mews")
   wait(60s)
   expect street_name(tab) == "3. Marrow Mews"
@@ -118,4 +122,42 @@ test "there's nothing to play while a link is checked, and leaving stops the che
 test "with nothing saved, an address that names no street opens the first" {
   tab = open_muted("/?street={each("0", "-3", "61", "elm", "99999999999999999999")}")
   expect street_name(tab) == "1. Welcome Lane"
+}
+
+test "an address with a number and a link opens the link only if no street has that number" {
+  (number, heading, name) = each((3, "3. Marrow Mews", "Marrow Mews"), (61, "W", "W"))
+  tab = open_muted("/?street={number}&made={w_code}")
+  await_street(tab)
+  expect street_name(tab) == heading and tab.title() == "{name} · Zucchini over the Fence"
+}
+
+test "a street that the editor has just checked opens at once, and is checked again on a reload" {
+  tab = open_muted("/?street=7")
+  make_a_street(tab)
+  expect findings(tab) == [can_be_won]
+  tab.set_frame_rate(1)
+  always(
+    () => not tab.is_visible(checking),
+    () => {
+      tab.click("Save and play")
+      expect street_name(tab) == "Old Oak Way"
+      tab.back()
+      expect street_name(tab) == "7. Old Oak Way"
+      tab.forward()
+    },
+  )
+
+  expect street_name(tab) == "Old Oak Way"
+  tab.reload()
+  expect tab.is_visible(checking)
+}
+
+test "the bare address checks the remembered street before it leads there, and not again after" {
+  tab = open_made(Design { name: "Oak Row", layout: design.layout_of(town.street_at(7)) })
+  throw(tab, 0, 30)
+  tab.set_frame_rate(1)
+  tab.visit("/")
+  expect tab.is_visible(checking)
+  always(() => tab.address() == "/" or not tab.is_visible(checking), () => await_street(tab))
+  expect street_name(tab) == "Oak Row" and tab.is_visible("Came home: 1 of 3")
 }

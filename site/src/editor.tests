@@ -5,9 +5,10 @@ import ./editing {
 import ./link
 import ./playing {
   aim_of, await_street, basket, delete_street, everything_saved, listed, look_at_list, news,
-  open_made, open_muted, place_of, stars_shown, store_street, street_name, throw,
+  open_made, open_muted, pick_street, picked_up, place_of, stars_shown, store_street, street_name,
+  throw,
 }
-import ./samples { bouncy_row, test_row, twin_row }
+import ./samples { bouncy_row, fenced_row, test_row, twin_row, w_code }
 
 with test_tabs
 
@@ -287,4 +288,47 @@ test "nothing that someone might press breaks the editor" {
   tab = open_made(bouncy_row)
   make_a_street(tab)
   tab.run_random_steps(60)
+}
+
+test "a reload drops the editor's work without a question, and picks up the game" {
+  tab = open_muted("/?street=1")
+  throw(tab, 30, 44)
+  make_a_street(tab)
+  tab.type("Name", "Gone")
+  tab.reload()
+  expect tab.count(css("dialog")) == 0 and tab.browser_messages() == []
+  expect basket(tab) == ["small"] and news(tab).starts_with(picked_up)
+  expect look_at_list(tab) == []
+  make_a_street(tab)
+  expect tab.value("Name") == "Welcome Lane"
+}
+
+test "from a refused link that was loaded, the editor copies street 1, and changes nothing" {
+  tab = open_muted("/?street=3")
+  throw(tab, 30, 44)
+  tab.visit("/?made=1.57.you")
+  expect tab.is_visible("This link is cut short") and tab.title() == "Zucchini over the Fence"
+  for button in ["Pick a street", "Make a street"] { tab.click(button) }
+  expect tab.value("Name") == "Welcome Lane"
+  expect yards_shown(tab) == ["walt small", "you", "gus none", "mabel medium"]
+  for button in ["Cancel", "Close"] { tab.click(button) }
+  expect tab.is_visible("This link is cut short")
+  tab.visit("/")
+  expect street_name(tab) == "3. Marrow Mews" and basket(tab) == ["giant"]
+}
+
+test "from a refused street in the list, the editor copies the last street that was open" {
+  (address, name, yards) = each(("/?street=2", "Hand-Me-Down Road", 4), ("/?made={w_code}", "", 3))
+
+  tab = open_muted(address)
+  await_street(tab)
+  store_street(tab, fenced_row, 1)
+  pick_street(tab, "Test Row")
+  await_street(tab)
+  expect tab.is_visible("This street can't be won")
+  make_a_street(tab)
+  expect tab.value("Name") == name and yards_shown(tab).size == yards
+  tab.type("Name", "W")
+  save_and_play(tab)
+  expect street_name(tab) == "W"
 }

@@ -1,11 +1,11 @@
 import test_tabs { BrowserTab, css, open_tab, role, wait }
 import ./link
 import ./playing {
-  aim_of, await_street, basket, everything_saved, look_at_list, news, notes, open_bare, open_made,
-  open_muted, pick_street, picked_up, set_aim, stars_shown, store_street, street_name, throw,
-  waste_the_giant,
+  aided_stars, aim_of, await_street, basket, everything_saved, look_at_list, news, notes, open_bare,
+  open_made, open_muted, pick_street, picked_up, set_aim, stars_shown, store_street, street_name,
+  throw, waste_the_giant,
 }
-import ./samples { fenced_row, giant_row, test_row, trampoline_link, twin_row }
+import ./samples { fenced_row, giant_row, test_row, trampoline_link, twin_row, w_code }
 import ./town
 import ./design
 
@@ -281,4 +281,22 @@ test "a reload picks up a made street, and Back opens it afresh after a throw el
   throw(tab, -30, 44)
   throw(tab, 30, 44)
   expect stars_shown(tab).size == 3
+}
+
+test "a made street's game is read and written in the form that older versions saved" {
+  saved = `{"street":{"made":"1.57.you.june-medium.mabel-medium.end"},"throws":[{"number":0,"aim":{"angle":31,"strength":60}}],"was_hinted":false,"was_undone":true}`
+  tab = open_muted("/", saved: ("half_played", saved))
+  await_street(tab)
+  expect tab.address() == "/?made={w_code}" and basket(tab) == ["medium"]
+  expect news(tab) == "{picked_up} You threw the medium one. June kept it."
+  throw(tab, 31, 60)
+  expect stars_shown(tab) == aided_stars
+  expect tab.texts(css(".verdict li:not(.earned)")) == ["Missed: No undo or hints"]
+
+  tab.click("Play again")
+  expect tab.stored(:local, "half_played") is none
+  throw(tab, 31, 60)
+  tab.click("Undo")
+  throw(tab, 31, 60)
+  expect tab.stored(:local, "half_played") == saved
 }

@@ -4,14 +4,17 @@ import ./design { Design }
 import ./link
 
 pub const picked_up = "Picked up where you left off."
+pub const checking = "Checking that this street can be won…"
 
 pub const all_stars: List<Text> = ["Emptied the basket", "Nothing came home", "No undo or hints"]
 pub const aided_stars: List<Text> = ["Emptied the basket", "Nothing came home"]
 
-// The simulated browser has no sound, so a muted page is much quicker to test.
-pub fn open_muted(address: Str) -> BrowserTab {
+// The simulated browser has no sound, so a muted page is much quicker to test. `saved` is a key
+// and its text, which are in storage before the page loads.
+pub fn open_muted(address: Str, saved: (Str, Str)? = none) -> BrowserTab {
   tab = open_blank_tab()
   tab.store(:local, "is_muted", "true")
+  if saved is some((key, text)) { tab.store(:local, key, text) }
   tab.visit(address)
   tab
 }
@@ -90,7 +93,7 @@ pub fn pick_street(tab: BrowserTab, name: Str) {
 
 // Waits until a made street's link has been checked.
 pub fn await_street(tab: BrowserTab) {
-  expect becomes_true(10s, () => not tab.is_visible("Checking that this street can be won…"))
+  expect becomes_true(10s, () => not tab.is_visible(checking))
 }
 
 pub fn open_made(made: Design) -> BrowserTab {
@@ -123,6 +126,12 @@ pub fn look_at_list(tab: BrowserTab) -> List<Text> {
   found = listed(tab)
   tab.click("Close")
   found
+}
+
+// The text under the key `progress` when each of the 60 has this many stars.
+pub fn stars_on_every_street(count: Int) -> Text {
+  best = List.filled_by(60, i => "\"{i + 1}\":{count}").join(",")
+  "\{\"best\":\{{best}}}"
 }
 
 // Saves a street as another tab would.

@@ -41,3 +41,14 @@ test "tabs that are played at the same time keep each other's stars" {
   for tab in [faultless, elsewhere, clumsy] { tab.click("Throw") }
   expect stars_saved(clumsy) == `{"best":{"1":3,"3":2}}`
 }
+
+test "one damaged entry hides all the stars, and the next win sets the old text aside" {
+  damaged = `{"best":{"2":3,"3":4}}`
+  tab = open_muted("/", saved: ("progress", damaged))
+  expect tab.address() == "/?street=1"
+  tab.click("Streets")
+  expect tab.is_visible("0 stars so far")
+  tab.click("Close")
+  win_first_street(tab)
+  expect stars_saved(tab) == `{"best":{"1":3}}` and tab.stored(:local, "progress.unread") == damaged
+}

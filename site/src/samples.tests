@@ -46,6 +46,9 @@ pub const twin_row = Design {
   layout: [yours, yard_of(:june, wish: :medium), yard_of(:mabel, wish: :medium)],
 }
 
+// This street is named "W", and has twin_row's layout.
+pub const w_code = "1.57.you.june-medium.mabel-medium.end"
+
 pub const giant_row = Design {
   name: "W".repeat(30),
   layout: [

@@ -1,6 +1,9 @@
 import test_tabs { BoundingBox, BrowserTab, css, open_blank_tab, wait }
 import ./town
-import ./playing { basket, open_muted, pick_street, set_aim, street_name, throw, win_first_street }
+import ./playing {
+  basket, open_muted, pick_street, set_aim, stars_on_every_street, street_name, throw,
+  win_first_street,
+}
 
 with test_tabs
 
@@ -105,8 +108,7 @@ test "the list opens at the street that you're on, and keeps Close and the total
   (width, height) = each((390, 844), (1280, 800), (320, 568), (667, 375))
   tab = open_blank_tab()
   tab.resize(width, height)
-  best = List.filled_by(60, i => "\"{i + 1}\":3").join(",")
-  tab.store(:local, "progress", "\{\"best\":\{{best}}}")
+  tab.store(:local, "progress", stars_on_every_street(3))
 
   for (number, title) in [
     (60, "60. Trowel Loop"),

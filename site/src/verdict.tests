@@ -1,7 +1,7 @@
 import test_tabs { css, wait }
 import ./playing {
-  aim_of, all_stars, basket, open_muted, set_aim, stars_shown, street_name, throw, win_by_hints,
-  win_first_street,
+  aided_stars, aim_of, all_stars, basket, open_muted, set_aim, stars_on_every_street, stars_shown,
+  street_name, throw, win_by_hints, win_first_street,
 }
 
 with test_tabs
@@ -56,4 +56,17 @@ test "a win leads to the next street, which is where a later visit begins" {
   expect street_name(tab) == "1. Welcome Lane"
   tab.visit("/")
   expect street_name(tab) == "2. Hand-Me-Down Road" and tab.address() == "/?street=2"
+}
+
+test "with every street won, the game begins again at 1, and the last has no next street" {
+  set_time_limit(120s)
+  tab = open_muted("/", saved: ("progress", stars_on_every_street(1)))
+  expect tab.address() == "/?street=1" and street_name(tab) == "1. Welcome Lane"
+  tab.click("Streets")
+  expect tab.is_visible("60 stars so far")
+  tab.click("Go to number 60")
+  win_by_hints(tab)
+  expect stars_shown(tab) == aided_stars
+  expect tab.is_visible("That was the last street. See you next summer.")
+  expect tab.texts(css(".verdict button")) == ["Play again"]
 }
