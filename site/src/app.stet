@@ -61,7 +61,7 @@ view Page(street: Text = "") at "/" {
     restart on street, @made, arrival.returns
 
     if StreetNumber.of(street.to_int() else 0) is some(number) {
-      session.go_to(:numbered(number))
+      arrival.open(:numbered(number))
     } else if @made is some(code) {
       await arrival.open_link(code)
     } else {
@@ -70,13 +70,13 @@ view Page(street: Text = "") at "/" {
   }
 
   <title>
-    "{if session.has_street { "{session.name} · " } else { "" }}Zucchini over the Fence"
+    "{if arrival.notice is none { "{session.name} · " } else { "" }}Zucchini over the Fence"
   </title>
-  <main on.keydown={if session.has_street and @overlay is none { keys.press(event) }}>
+  <main on.keydown={if arrival.notice is none and @overlay is none { keys.press(event) }}>
     <Header/>
-    if session.has_street {
+    if arrival.notice is none {
       <div class="board">
-        <Stage key={session.number}/>
+        <Stage key={if session.venue is :numbered(number) { number } else { 0 }}/>
         <PeekBar/>
         <Plates/>
         <Verdict/>
@@ -107,8 +107,15 @@ view Page(street: Text = "") at "/" {
   </main>
 }
 
+// Behind a notice, this copies the last street that was open, or street 1 if none has been. A made
+// one then comes without its name, which its plan doesn't have.
 fn make_a_street() {
-  copied = Design { name: session.name, layout: design.layout_of(session.game.street) }
+  plan = session.game.street
+  copied = Design {
+    name: arrival.current_made?.name else plan.name,
+    layout: design.layout_of(plan),
+  }
+
   @overlay = :editor(copied, false)
 }
 
@@ -116,11 +123,11 @@ view Header() {
   <header>
     <hgroup>
       <h1>"Zucchini over the Fence"</h1>
-      if session.number is some(number) { <h2>"{number}. {session.name}"</h2> }
-      if session.made is some(made) { <h2 class="made-name">{made.name}</h2> }
+      if arrival.current is some(:numbered(number)) { <h2>"{number}. {session.name}"</h2> }
+      if arrival.current_made is some(made) { <h2 class="made-name">{made.name}</h2> }
     </hgroup>
-    if session.has_street { <Homecomings/> }
-    if session.playable is some(playable) {
+    if arrival.notice is none { <Homecomings/> }
+    if arrival.current is some(:made(playable)) {
       <Sharing key={session.visit_number} playable={playable}/>
     }
     <nav>

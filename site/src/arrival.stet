@@ -8,7 +8,22 @@ import ./progress
 import ./session
 import ./town { StreetNumber }
 import ./trial { Playable, Trial }
+import ./venue { Venue }
 import ./words
+
+// This takes the street's place while a link is being checked, and if it's refused.
+pub type Notice = checking | refused(Refusal)
+
+pub var notice: Notice? = none
+
+// The street that's on show, if one is.
+pub live current: Venue? = if @notice is none { session.venue } else { none }
+
+pub live current_made: Design? = if @current is some(:made(playable)) {
+  playable.design
+} else {
+  none
+}
 
 // This one has been checked already, by the editor or for the bare address.
 var just_checked: Playable? = none
@@ -25,27 +40,37 @@ task count_returns {
 }
 
 pub fn play(playable: Playable) {
-  if session.made == playable.design { return session.start_over() }
+  if @current_made == playable.design { return session.start_over() }
   @just_checked = playable
   router.push(link.address(playable.design))
 }
 
+pub fn open(take wanted: Venue) {
+  @notice = none
+  session.open(wanted)
+}
+
+fn show(take wanted: Notice) {
+  @notice = wanted
+  session.finish_trip()
+}
+
 pub fn open_link(take code: Text) {
-  made = link.read(code) catch refusal { return session.go_to(:refused(refusal)) }
-  playable = (await check(made)) else return session.go_to(:refused(:cannot_be_won))
-  session.go_to(:made(playable))
+  made = link.read(code) catch refusal { return show(:refused(refusal)) }
+  playable = (await check(made)) else return show(:refused(:cannot_be_won))
+  open(:made(playable))
 }
 
 // The bare address leads to the remembered street, or else to the first that's unfinished.
 pub fn open_bare_address() {
   if await remembered_address() is some(address) { return router.replace(address) }
-  router.replace("/?street={StreetNumber.of(progress.first_unfinished(1)) else 1}")
+  router.replace(town.address(StreetNumber.of(progress.first_unfinished(1)) else 1))
 }
 
 // Returns none if it's no street that can be played, so that nobody is sent to a refusal.
 fn remembered_address() -> Href? {
   match (try half_played.read()).street {
-    :numbered(number) => "/?street={try StreetNumber.of(number)}"
+    :numbered(number) => town.address(try StreetNumber.of(number))
     :made(code) => {
       made = link.read(code) catch _ { return none }
       @just_checked = try await check(made)
@@ -61,7 +86,7 @@ fn check(take made: Design) -> Playable? {
 
   // One step wins most streets, and those open with no wait.
   trial.step()
-  if not trial.is_over() { session.go_to(:checking) }
+  if not trial.is_over() { show(:checking) }
   while not trial.is_over() {
     _ = await Window.next_frame()
     trial.step()
@@ -73,7 +98,7 @@ fn check(take made: Design) -> Playable? {
 // This stands in for the street while its link is checked, and if it's refused.
 pub view LinkNotice(on.list) {
   <section class="link-notice">
-    if session.whereabouts is :refused(refusal) {
+    if @notice is some(:refused(refusal)) {
       (heading, detail) = explain(refusal)
       <div role="alert"><h2>{heading}</h2><p>{detail}</p></div>
       <button class="primary" on.click={on.list()}>"Pick a street"</button>

@@ -5,7 +5,8 @@ import ./game { Throw }
 import ./neighbors { Aim, your_best_strength }
 import ./street { Street }
 
-// A made street goes by its link's code.
+// The saved form of a Venue, in which a made street goes by its link's code. One that's read from
+// storage may name no street that can be played.
 pub type StreetId = numbered(Int) | made(Text)
 pub StreetId is Json
 

@@ -1,23 +1,20 @@
 // The street that's being played, and what you're about to do on it.
 import ./aiming
 import ./attempt { Attempt }
-import ./bookmark { Move, StreetId }
-import ./design { Design }
+import ./bookmark { Move }
 import ./flight
 import ./game { Game }
 import ./half_played
-import ./link { Refusal }
 import ./neighbors { Neighbor }
 import ./progress { StarCount }
 import ./script { Beat, Cursor, Script }
-import ./street { Heft, Street }
-import ./town { StreetNumber }
-import ./trial { Playable }
+import ./street { Heft }
+import ./town
+import ./venue { Venue }
 
-// While a link is being checked, or once it's refused, there's no street to play.
-pub type Whereabouts = numbered(StreetNumber) | made(Playable) | checking | refused(Refusal)
-
-pub var whereabouts: Whereabouts = :numbered(1)
+// There's always a street here. It's the last that was opened, even while arrival.stet has a notice
+// on show in its place.
+pub var venue: Venue = :numbered(1)
 var attempt = Attempt(town.street_at(1))
 
 // This changes each time that you come to a street, even the same one again.
@@ -28,16 +25,10 @@ pub var cursor = Cursor {}
 pub var aim = aiming.to_begin(town.street_at(1))
 pub var peek_x = aiming.first_peek(town.street_at(1))
 
-pub live number: StreetNumber? = if @whereabouts is :numbered(number) { number } else { none }
-pub live playable: Playable? = if @whereabouts is :made(playable) { playable } else { none }
-pub live made: Design? = @playable?.design
-pub live has_street = @whereabouts is :numbered(_) | :made(_)
-pub live name: Text = @made?.name else @game.street.name
-
-live street_id: StreetId? = match @whereabouts {
-  :numbered(number) => :numbered(number)
-  :made(playable) => :made(link.write(playable.design))
-  :checking | :refused(_) => none
+pub live name: Text = if @venue is :made(playable) {
+  playable.design.name
+} else {
+  @game.street.name
 }
 
 pub live game: Game = @attempt.shown()
@@ -81,25 +72,21 @@ pub fn choose_next() {
 }
 
 pub fn throw() {
-  id = @street_id else return
-  if not bookmark.throw(half_played.read(), id, edit @attempt, @aim) { return }
+  if not bookmark.throw(half_played.read(), @venue.id(), edit @attempt, @aim) { return }
   @cursor = Cursor {}
 
   // A game that's won is forgotten first, so that it can't take up the room that its stars need.
   remember(:threw)
-  if @attempt.game.standing() == :won { save_win(@whereabouts, @stars_earned.size) }
+  if @attempt.game.standing() == :won { save_win(@venue, @stars_earned.size) }
 }
 
-fn remember(move: Move) {
-  if @street_id is some(id) { half_played.note(id, move, @attempt) }
-}
+fn remember(move: Move) { half_played.note(@venue.id(), move, @attempt) }
 
 // Only a win on one of the 60 goes among their stars.
-pub fn save_win(won: Whereabouts, stars: StarCount) {
+pub fn save_win(won: Venue, stars: StarCount) {
   match won {
     :numbered(number) => progress.record(number, stars)
     :made(playable) => progress.record_layout(playable.design.layout, stars)
-    :checking | :refused(_) => {}
   }
 }
 
@@ -131,19 +118,12 @@ pub fn ask_for_hint() {
   if @wants_hint { remember(:asked_for_hint) }
 }
 
-pub fn go_to(take wanted: Whereabouts) {
-  @whereabouts = wanted
+// Picks the street up if it's the remembered one, and otherwise opens it afresh.
+pub fn open(take wanted: Venue) {
+  plan = wanted.plan()
+  @venue = wanted
   @visit_number += 1
-  match wanted {
-    :numbered(number) => open(town.street_at(number))
-    :made(playable) => open(playable.street())
-    :checking | :refused(_) => finish_trip()
-  }
-}
-
-fn open(take plan: Street) {
-  id = @street_id else panic("there's a street to open")
-  @attempt = half_played.pick_up(id, plan) else Attempt(plan)
+  @attempt = half_played.pick_up(@venue.id(), plan) else Attempt(plan)
   @aim = @attempt.game.throws().last()?.aim else aiming.to_begin(plan)
   @peek_x = aiming.first_peek(plan)
 }

@@ -12,7 +12,8 @@ import ./street
 import ./vector { Vector }
 
 // The first street says what to do, until you've thrown something.
-live is_welcoming = session.number == 1 and session.can_throw and session.game.turns.is_empty()
+live is_welcoming =
+  session.venue == :numbered(1) and session.can_throw and session.game.turns.is_empty()
 
 // On a phone, the styles zoom in on this point during a trip.
 fn zoom_percent() -> F64 {

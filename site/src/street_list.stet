@@ -1,12 +1,12 @@
 // The dialog in which you pick a street.
 import icons { Icon }
 import widgets/dialog { Dialog }
+import ./arrival
 import ./art/people { Portrait }
 import ./design { Design }
 import ./link
 import ./my_streets
 import ./progress
-import ./session
 import ./street { Owner }
 import ./town { StreetNumber, street_count }
 import ./handmade
@@ -41,7 +41,7 @@ view MyStreets(on.leave, on.edit: Design) {
     <ol>
       for entry in my_streets.entries key link.write(entry.design) {
         made = entry.design
-        is_current = session.made == made
+        is_current = arrival.current_made == made
         <li id={if is_current { "current-street" }}>
           <a
             href={link.address(made)}
@@ -88,7 +88,7 @@ view Outskirts(on.leave) {
   <h3>"Out of town"</h3>
   <p class="about">
     "Streets {first} to {street_count} are out of town, and harder. "
-    <a href="/?street={next}" on.click={on.leave()}>"Go to number {next}"</a>
+    <a href={town.address(next)} on.click={on.leave()}>"Go to number {next}"</a>
   </p>
   <Streets first={first} last={street_count} on.leave={on.leave()}/>
 }
@@ -97,10 +97,10 @@ view Streets(first: StreetNumber, last: StreetNumber, on.leave) {
   <ol start={first}>
     for number in first..=last {
       listing = town.listing_at(number)
-      <li id={if number == session.number { "current-street" }}>
+      <li id={if arrival.current == :numbered(number) { "current-street" }}>
         <a
-          href="/?street={number}"
-          aria-current={if number == session.number { "page" }}
+          href={town.address(number)}
+          aria-current={if arrival.current == :numbered(number) { "page" }}
           on.click={on.leave()}
         >
           <b>"{number}. {listing.name}"</b>

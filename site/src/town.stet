@@ -12,6 +12,8 @@ pub fn street_at(number: StreetNumber) -> Street {
   handmade.streets.get(number - 1) else outskirts.street_at(number - 1 - handmade.streets.size)
 }
 
+pub fn address(number: StreetNumber) -> Href { "/?street={number}" }
+
 // What the list of streets shows of one.
 pub data Listing { name: Text, owners: Owners }
 

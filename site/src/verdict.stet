@@ -41,11 +41,13 @@ view Victory() {
         </li>
       }
     </ul>
-    if session.number == street_count { <p>"That was the last street. See you next summer."</p> }
+    if session.venue == :numbered(street_count) {
+      <p>"That was the last street. See you next summer."</p>
+    }
     <footer>
       <button on.click={session.start_over()}>"Play again"</button>
-      if session.number is some(number) and StreetNumber.of(number + 1) is some(next) {
-        <button class="primary" autofocus on.click={router.push("/?street={next}")}>
+      if session.venue is :numbered(number) and StreetNumber.of(number + 1) is some(next) {
+        <button class="primary" autofocus on.click={router.push(town.address(next))}>
           "Next street"
         </button>
       }
