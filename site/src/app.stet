@@ -3,7 +3,7 @@ import icons { Icon }
 import router
 import widgets/dialog
 import widgets/toasts
-import ./arrival { LinkNotice }
+import ./arrival
 import ./attempt
 import ./bookmark
 import ./controls { Controls }
@@ -15,6 +15,7 @@ import ./help { Help }
 import ./hints
 import ./keys
 import ./link
+import ./link_notice { LinkNotice }
 import ./my_streets
 import ./news { News }
 import ./peek { PeekBar }
@@ -74,7 +75,9 @@ view Page(street: Text = "") at "/" {
   </title>
   <main on.keydown={if arrival.notice is none and @overlay is none { keys.press(event) }}>
     <Header/>
-    if arrival.notice is none {
+    if arrival.notice is some(notice) {
+      <LinkNotice notice={notice} on.list={@overlay = :streets}/>
+    } else {
       <div class="board">
         <Stage key={if session.venue is :numbered(number) { number } else { 0 }}/>
         <PeekBar/>
@@ -83,8 +86,6 @@ view Page(street: Text = "") at "/" {
       </div>
       <News/>
       <Controls/>
-    } else {
-      <LinkNotice on.list={@overlay = :streets}/>
     }
     if @overlay == :streets {
       <StreetList

@@ -9,7 +9,6 @@ import ./session
 import ./town { StreetNumber }
 import ./trial { Playable, Trial }
 import ./venue { Venue }
-import ./words
 
 // This takes the street's place while a link is being checked, and if it's refused.
 pub type Notice = checking | refused(Refusal)
@@ -93,26 +92,4 @@ fn check(take made: Design) -> Playable? {
   }
 
   trial.playable(made.name)
-}
-
-// This stands in for the street while its link is checked, and if it's refused.
-pub view LinkNotice(on.list) {
-  <section class="link-notice">
-    if @notice is some(:refused(refusal)) {
-      (heading, detail) = explain(refusal)
-      <div role="alert"><h2>{heading}</h2><p>{detail}</p></div>
-      <button class="primary" on.click={on.list()}>"Pick a street"</button>
-    } else {
-      <p role="status">"Checking that this street can be won…"</p>
-    }
-  </section>
-}
-
-fn explain(refusal: Refusal) -> (Text, Text) {
-  match refusal {
-    :cut_short => ("This link is cut short", "Its end is missing, so ask for the whole of it.")
-    :garbled => ("This link breaks the limits", "Part of it is nothing that a street can have.")
-    :breaks_limit(fault) => ("This link breaks the limits", words.limit(fault))
-    :cannot_be_won => ("This street can't be won", "No order of throws fills all of its wishes.")
-  }
 }

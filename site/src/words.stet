@@ -1,5 +1,6 @@
 // The sentences that the page builds.
 import ./design { Fault, fewest_yards, longest_name, most_yards }
+import ./link { Refusal }
 import ./my_streets { Failure }
 import ./neighbors { Aim }
 import ./outlook { Outlook }
@@ -52,6 +53,16 @@ pub fn limit(broken: Fault) -> Text {
     :yours_not_bare => "Your own yard can't have a wish or a thing."
     :no_wish => "Somebody has to have a wish."
     :fence_at_end => "Only a fence between two yards can be tall."
+  }
+}
+
+// A heading, and the sentence that goes under it.
+pub fn refusal(reason: Refusal) -> (Text, Text) {
+  match reason {
+    :cut_short => ("This link is cut short", "Its end is missing, so ask for the whole of it.")
+    :garbled => ("This link breaks the limits", "Part of it is nothing that a street can have.")
+    :breaks_limit(fault) => ("This link breaks the limits", limit(fault))
+    :cannot_be_won => ("This street can't be won", "No order of throws fills all of its wishes.")
   }
 }
 
