@@ -1,6 +1,5 @@
 // The page as a whole. README.md says what each of the other files is for.
 import icons { Icon }
-import router
 import widgets/dialog
 import widgets/toasts
 import ./arrival
@@ -14,7 +13,6 @@ import ./half_played
 import ./help { Help }
 import ./hints
 import ./keys
-import ./link
 import ./link_notice { LinkNotice }
 import ./my_streets
 import ./news { News }
@@ -26,7 +24,6 @@ import ./sharing { BrowserCopier, Copier, Sharing }
 import ./sound { MuteButton }
 import ./stage { Stage }
 import ./street_list { StreetList }
-import ./town { StreetNumber }
 import ./verdict { Verdict }
 
 // Nothing writes to the browser's storage but saving a win, My streets, the half-played street and
@@ -53,21 +50,11 @@ type Overlay = streets | help | editor(start: Design, is_listed: Bool)
 
 var overlay: Overlay? = none
 
-view Page(street: Text = "") at "/" {
-  // A parameter would take a link that's cut off after "made=" for no link at all.
-  live made: Text? = router.query("made").map(sent => link.without_punctuation(sent))
-
-  // The address says which street is open, so that a link or the Back button can change it.
+view Page() at "/" {
   task follow_address {
-    restart on street, @made, arrival.returns
+    restart on arrival.visit
 
-    if StreetNumber.of(street.to_int() else 0) is some(number) {
-      arrival.open(:numbered(number))
-    } else if @made is some(code) {
-      await arrival.open_link(code)
-    } else {
-      await arrival.open_bare_address()
-    }
+    await arrival.follow_address()
   }
 
   <title>
@@ -79,6 +66,8 @@ view Page(street: Text = "") at "/" {
       <LinkNotice notice={notice} on.list={@overlay = :streets}/>
     } else {
       <div class="board">
+        // People glide to wherever they're put, and the key stops them from gliding in from another
+        // street's yards. Made streets share one key, so they do glide from one to the next.
         <Stage key={if session.venue is :numbered(number) { number } else { 0 }}/>
         <PeekBar/>
         <Plates/>
@@ -113,7 +102,7 @@ view Page(street: Text = "") at "/" {
 fn make_a_street() {
   plan = session.game.street
   copied = Design {
-    name: arrival.current_made?.name else plan.name,
+    name: arrival.current?.design()?.name else plan.name,
     layout: design.layout_of(plan),
   }
 
@@ -125,11 +114,12 @@ view Header() {
     <hgroup>
       <h1>"Zucchini over the Fence"</h1>
       if arrival.current is some(:numbered(number)) { <h2>"{number}. {session.name}"</h2> }
-      if arrival.current_made is some(made) { <h2 class="made-name">{made.name}</h2> }
+      if arrival.current is some(:made(_)) { <h2 class="made-name">{session.name}</h2> }
     </hgroup>
     if arrival.notice is none { <Homecomings/> }
     if arrival.current is some(:made(playable)) {
-      <Sharing key={session.visit_number} playable={playable}/>
+      // The key closes the link's dialog when you leave, even if you come straight back.
+      <Sharing key={arrival.visit} playable={playable}/>
     }
     <nav>
       <button on.click={@overlay = :streets}><Icon name={icons.signpost}/>"Streets"</button>

@@ -17,20 +17,12 @@ import ./venue { Venue }
 pub var venue: Venue = :numbered(1)
 var attempt = Attempt(town.street_at(1))
 
-// This changes each time that you come to a street, even the same one again.
-pub var visit_number = 0
-
 // These change many times a second, so each has a var of its own.
 pub var cursor = Cursor {}
 pub var aim = aiming.to_begin(town.street_at(1))
 pub var peek_x = aiming.first_peek(town.street_at(1))
 
-pub live name: Text = if @venue is :made(playable) {
-  playable.design.name
-} else {
-  @game.street.name
-}
-
+pub live name: Text = @venue.design()?.name else @game.street.name
 pub live game: Game = @attempt.shown()
 pub live basket = @attempt.basket()
 pub live chosen = @attempt.chosen
@@ -122,7 +114,6 @@ pub fn ask_for_hint() {
 pub fn open(take wanted: Venue) {
   plan = wanted.plan()
   @venue = wanted
-  @visit_number += 1
   @attempt = half_played.pick_up(@venue.id(), plan) else Attempt(plan)
   @aim = @attempt.game.throws().last()?.aim else aiming.to_begin(plan)
   @peek_x = aiming.first_peek(plan)

@@ -41,7 +41,7 @@ view MyStreets(on.leave, on.edit: Design) {
     <ol>
       for entry in my_streets.entries key link.write(entry.design) {
         made = entry.design
-        is_current = arrival.current_made == made
+        is_current = arrival.current?.design() == made
         <li id={if is_current { "current-street" }}>
           <a
             href={link.address(made)}

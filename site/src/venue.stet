@@ -1,5 +1,6 @@
 // Which street you're on.
 import ./bookmark { StreetId }
+import ./design { Design }
 import ./link
 import ./street { Street }
 import ./town { StreetNumber }
@@ -7,6 +8,11 @@ import ./trial { Playable }
 
 // Any street that can be played: one of the 60, or a made one that has passed its check.
 pub type Venue = numbered(StreetNumber) | made(Playable)
+
+// This is none for one of the 60.
+pub fn Venue.design(self) -> Design? {
+  if self is :made(playable) { playable.design } else { none }
+}
 
 // This takes a moment for a street that's grown from a seed.
 pub fn Venue.plan(self) -> Street {
