@@ -4,13 +4,13 @@ import widgets/dialog
 import widgets/toasts
 import ./arrival
 import ./attempt
-import ./bookmark
 import ./controls { Controls }
 import ./design { Design }
 import ./editor { Editor }
 import ./game { max_homecomings }
 import ./half_played
 import ./help { Help }
+import ./hint_cost
 import ./hints
 import ./keys
 import ./link_notice { LinkNotice }
@@ -42,7 +42,7 @@ claim never uses progress.record except [session.save_win]
 claim never uses session.ask_for_hint except [hints.ask]
 
 // No new throw is made without the remembered game, which may have another tab's hint.
-claim never uses attempt.Attempt.throw except [bookmark.throw, attempt.pick_up]
+claim never uses attempt.Attempt.throw except [hint_cost.throw_and_settle, attempt.pick_up]
 
 with Copier = BrowserCopier {}
 

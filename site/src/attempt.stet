@@ -55,7 +55,7 @@ pub type Attempt {
 
   // No hint is free, only a hint or Undo counts as help, and only starting over forgets either.
   claim if @wants_hint { @was_hinted }
-  claim every method except [ask_for_hint, throw, start_over] { @was_hinted == old @was_hinted }
+  claim every method except [ask_for_hint, start_over] { @was_hinted == old @was_hinted }
   claim every method except [undo, start_over] { @was_undone == old @was_undone }
 
   // Once you've had a hint, nothing that you do earns its star on the next win.
@@ -182,9 +182,10 @@ pub fn Attempt.choose(edit self, number: Int) {
   if @can_throw() and @game.basket().has(number) { @chosen = number }
 }
 
+pub fn Attempt.would_win(self, aim: Aim) -> Bool { @game.after(@chosen, aim).standing() == :won }
+
 // Throws the one in your hand. Returns false, and changes nothing, if you can't throw just now.
-// If it wins, a hint that another tab had counts as one of yours.
-pub fn Attempt.throw(edit self, aim: Aim, is_hinted_elsewhere: Bool = false) -> Bool {
+pub fn Attempt.throw(edit self, aim: Aim) -> Bool {
   claim result == old @can_throw()
   claim if not result { identical(self, old self) }
   claim if result {
@@ -192,13 +193,10 @@ pub fn Attempt.throw(edit self, aim: Aim, is_hinted_elsewhere: Bool = false) -> 
   }
 
   claim if result { @is_playing_back and not @wants_hint }
-  claim @was_hinted
-    == (old @was_hinted or (result and is_hinted_elsewhere and @game.standing() == :won))
 
   before = copy @game
   if not @can_throw() or not @game.throw(@chosen, aim) { return false }
   @earlier.push(before)
-  if is_hinted_elsewhere and @game.standing() == :won { @was_hinted = true }
   @is_playing_back = true
   @wants_hint = false
   @is_just_picked_up = false

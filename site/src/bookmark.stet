@@ -2,7 +2,7 @@
 import json { Json }
 import ./attempt { Attempt }
 import ./game { Throw }
-import ./neighbors { Aim, your_best_strength }
+import ./neighbors { your_best_strength }
 import ./street { Street }
 
 // The saved form of a Venue, in which a made street goes by its link's code. One that's read from
@@ -21,25 +21,9 @@ fn is_half_played(attempt: Attempt) -> Bool {
   not attempt.game.turns.is_empty() and attempt.game.standing() != :won
 }
 
-// Makes a throw on this street, if you can. `saved` may have a hint that another tab asked for.
-pub fn throw(saved: Bookmark?, street: StreetId, edit attempt: Attempt, aim: Aim) -> Bool {
-  spec was_aided = old (attempt.was_hinted or attempt.was_undone)
-  spec has_saved_hint = saved is some(mark) and mark.street == street and mark.was_hinted
-  claim result == old attempt.can_throw()
-  claim if result {
-    attempt.game == (old attempt.game).after(old attempt.chosen, aim)
-  }
-
-  // A hint on the remembered street costs the third star in whichever tab wins, and no other does.
-  claim if result and attempt.game.standing() == :won {
-    attempt.stars().has(:unaided) == (not was_aided and not has_saved_hint)
-  }
-
-  // It's only settled at the win, since the street may be forgotten before then.
-  claim if attempt.game.standing() != :won { attempt.was_hinted == old attempt.was_hinted }
-  claim not result or not attempt.wants_hint
-
-  attempt.throw(aim, is_hinted_elsewhere: saved?.street == street and saved?.was_hinted == true)
+// Whether the remembered game is of this street, and has had a hint in any tab.
+pub fn has_hint(saved: Bookmark?, street: StreetId) -> Bool {
+  saved?.street == street and saved?.was_hinted == true
 }
 
 // What to remember once a move on this street has led to `now`. `saved` may be another tab's.
@@ -87,7 +71,7 @@ pub fn after(saved: Bookmark?, street: StreetId, move: Move, now: Attempt) -> Bo
     street,
     throws: now.game.throws(),
     // A tab that has had a hint here would come back to this game too.
-    was_hinted: now.was_hinted or here?.was_hinted == true,
+    was_hinted: now.was_hinted or has_hint(saved, street),
     was_undone: now.was_undone,
   }
 }

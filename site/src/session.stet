@@ -5,6 +5,7 @@ import ./bookmark { Move }
 import ./flight
 import ./game { Game }
 import ./half_played
+import ./hint_cost
 import ./neighbors { Neighbor }
 import ./progress { StarCount }
 import ./script { Beat, Cursor, Script }
@@ -64,7 +65,7 @@ pub fn choose_next() {
 }
 
 pub fn throw() {
-  if not bookmark.throw(half_played.read(), @venue.id(), edit @attempt, @aim) { return }
+  if not hint_cost.throw_and_settle(half_played.read(), @venue.id(), edit @attempt, @aim) { return }
   @cursor = Cursor {}
 
   // A game that's won is forgotten first, so that it can't take up the room that its stars need.
