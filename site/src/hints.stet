@@ -1,14 +1,15 @@
 // Hints, and noticing that a street can no longer be won.
-import ./routes { Reach }
+import ./routes { Survey }
 import ./session
-import ./street { Street }
 import ./trip { Trip }
 
-data Survey { plan: Street, reach: Reach }
-
+// This many can be tried between two frames.
 const angles_a_frame = 6
 
-// Every throw of yours on one street. It takes a moment, so it's only made once it's needed.
+// If there's a route at all, one of this many comfortable lobs nearly always finds it.
+const likely_angles = 6
+
+// The last survey to be finished. One is only made once it's needed.
 var survey: Survey? = none
 
 live played = session.game.street
@@ -21,29 +22,33 @@ task make_survey {
   run while @is_thinking
   restart on @played
 
-  var reach = Reach {}
-  for batch in routes.angles.chunks(angles_a_frame).list() {
+  var under_way = Survey(@played)
+  while not under_way.is_finished() {
     _ = await Window.next_frame()
-    for angle in batch { reach.explore(@played, angle) }
+    under_way.advance(angles_a_frame)
   }
 
-  @survey = Survey { plan: @played, reach }
+  @survey = under_way
 }
 
 pub live is_stuck = @is_surveyed and @survey?.reach.is_stuck(session.game) == true
 
+// A hint costs a star (hint_cost.stet), so a press that can't lead to one does nothing.
 pub fn ask() {
-  claim before session.ask_for_hint() { has_route returned true }
+  claim before session.ask_for_hint() { search_for_route returned true }
 
-  if session.can_throw and has_route() { session.ask_for_hint() }
+  if session.can_throw and search_for_route() { session.ask_for_hint() }
 }
 
-// This can't wait for the survey, since a throw or a reload may come first, and a hint's cost has
-// to be settled by then. The first few angles nearly always find a route, if there is one.
-fn has_route() -> Bool {
+// Returns whether there's a route. This can't wait for `make_survey`, since a throw or a reload may
+// come first. So unless the likely angles find one, it finishes the survey on the spot.
+fn search_for_route() -> Bool {
   if routes.may_be_stuck(session.game) and not @is_surveyed {
-    if Reach.of(@played, routes.angles[..angles_a_frame]).can_win(session.game) { return true }
-    @survey = Survey { plan: @played, reach: Reach.of(@played, routes.angles) }
+    var hurried = Survey(@played)
+    hurried.advance(likely_angles)
+    if hurried.reach.can_win(session.game) { return true }
+    hurried.finish()
+    @survey = hurried
   }
 
   not @is_stuck

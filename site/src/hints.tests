@@ -1,5 +1,6 @@
 import test_tabs { BrowserTab, becomes_true, css, wait }
 import ./game { Game }
+import ./routes { Reach }
 import ./samples { giant_row, twin_row }
 import ./town
 import ./playing {
@@ -29,7 +30,7 @@ test "a hint gilds the right yard for the zucchini in your hand, and goes when y
   expect stars_shown(tab) == aided_stars
 }
 
-// The page surveys a street a little at a time, and by its own loop.
+// The page surveys a street a little at a time, and Reach.of does it all at once.
 test "the golden grass is on every spot that a whole search finds, and on no other" {
   set_time_limit(120s)
   number = each(1, 12, 52)

@@ -42,7 +42,7 @@ pub const angles: List<Int> = List
   .filled_by(2 * widest_angle + 1, i => i - widest_angle)
   .sorted_by(angle => (angle.abs() - 30).abs())
 
-// Tries every strength at one angle. A page calls this a little at a time, between frames.
+// Tries every strength at one angle.
 pub fn Reach.explore(edit self, plan: Street, angle: Int) {
   claim if (old self).is_true_of(plan) { @is_true_of(plan) }
   claim every place, _ in old @aims { @aims.has(place) }
@@ -79,6 +79,27 @@ pub fn Reach.of(plan: Street, tried: [Int]) -> Reach {
 
   reach
 }
+
+// A street's Reach at every angle. That takes a moment, so it's found a few angles at a time.
+pub type Survey { pub readonly plan: Street, pub readonly reach: Reach = Reach {}, tried: Int = 0 }
+  claim @reach.is_true_of(@plan)
+  claim 0 <= @tried <= angles.size
+  claim every i in 0..@tried { @reach.covers(@plan, angles[i]) }
+
+pub fn Survey.new(take plan: Street) -> Survey { Survey { plan } }
+
+pub fn Survey.is_finished(self) -> Bool { @tried == angles.size }
+
+// Tries this many more of the angles, or as many as are left.
+pub fn Survey.advance(edit self, count: Int) {
+  for _ in 0..count {
+    if @is_finished() { return }
+    @reach.explore(@plan, angles[@tried])
+    @tried += 1
+  }
+}
+
+pub fn Survey.finish(edit self) { @advance(angles.size) }
 
 // The trips on which someone would keep this zucchini.
 pub fn Reach.deliveries(self, game: Game, number: Int) -> List<Trip> {
