@@ -11,7 +11,7 @@ import ./game { Game, Zucchini }
 import ./neighbors { Neighbor }
 import ./script
 import ./session
-import ./street { Street }
+import ./street { Heft, Street }
 import ./vector { Vector }
 
 live actors = List.filled_by(session.game.street.owners.size, yard => {
@@ -22,9 +22,7 @@ pub view People() {
   game = session.game
   waiting = session.basket.filter(number => number != session.chosen)
 
-  <g transform="translate({game.street.home().x - 62})">
-    <Basket hefts={waiting.map(number => game.crop[number].heft)}/>
-  </g>
+  <YourBasket plan={game.street} hefts={waiting.map(number => game.crop[number].heft)}/>
   for yard, actor in @actors key yard {
     <Person actor={actor}>
       if actor.person is :neighbor(neighbor) {
@@ -39,17 +37,26 @@ pub view Residents(plan: Street) {
   game = Game(plan)
   has_home = plan.owners.has(:you)
 
-  if has_home {
-    <g transform="translate({plan.home().x - 62})"><Basket hefts={plan.crop}/></g>
-  }
+  if has_home { <YourBasket plan={plan} hefts={plan.crop}/> }
   for yard, owner in plan.owners key yard {
     actor = cast.actor(game, yard, [], if has_home { aiming.to_begin(plan).angle } else { 0 })
     <Person actor={actor}>
       if owner is :neighbor(neighbor) and plan.wish_of(neighbor) is some(heft) {
-        <g transform="translate({actor.wish_shift})"><WishBubble heft={heft}/></g>
+        <Wish heft={heft} shift={actor.wish_shift}/>
       }
     </Person>
   }
+}
+
+view YourBasket(plan: Street, hefts: [Heft]) {
+  <g transform="translate({plan.home().x - 62})"><Basket hefts={hefts}/></g>
+}
+
+// The bubble moves aside to make room for a watchful eye.
+view Wish(heft: Heft, shift: Int, is_watchful: Bool = false) {
+  (across, up) = if is_watchful { (14, 18) } else { (0, 0) }
+
+  <g transform="translate({shift + across} {-up})"><WishBubble heft={heft}/></g>
 }
 
 view Person(actor: Actor, children: view()) {
@@ -79,10 +86,7 @@ view Belongings(neighbor: Neighbor, wish_shift: Int) {
 
   if is_watchful { <WatchfulEye/> }
   if kept is none and game.street.wish_of(neighbor) is some(heft) {
-    (across, up) = if is_watchful { (14, 18) } else { (0, 0) }
-    <g transform="translate({wish_shift + across} {-up})">
-      <WishBubble heft={heft}/>
-    </g>
+    <Wish heft={heft} shift={wish_shift} is_watchful={is_watchful}/>
   } else if kept is not none and not is_watchful {
     <Heart/>
   }

@@ -1,7 +1,7 @@
 // The dialog that explains the game.
-import icons { Icon }
 import widgets/dialog { Dialog }
 import widgets/shortcuts
+import ./dialog_header { DialogHeader }
 import ./game { max_homecomings }
 import ./keys
 import ./stars { Star }
@@ -9,12 +9,7 @@ import ./words
 
 pub view Help(on.close) {
   <Dialog class="help" aria-label="How to play" on.close={on.close()}>
-    <header>
-      <h2>"How to play"</h2>
-      <button class="ghost icon end" aria-label="Close" on.click={on.close()}>
-        <Icon name={icons.x}/>
-      </button>
-    </header>
+    <DialogHeader title="How to play" on.close={on.close()}/>
     <div class="parts">
       <div>
         <p>

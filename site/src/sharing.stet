@@ -3,6 +3,7 @@ import browser
 import icons { Icon }
 import widgets/dialog { Dialog }
 import widgets/toasts
+import ./dialog_header { DialogHeader }
 import ./link
 import ./my_streets
 import ./trial { Playable }
@@ -49,12 +50,7 @@ pub view Sharing(playable: Playable) {
 
 view Address(address: Str, on.close) {
   <Dialog aria-label="This street's link" on.close={on.close()}>
-    <header>
-      <h2>"This street's link"</h2>
-      <button class="ghost icon end" aria-label="Close" on.click={on.close()}>
-        <Icon name={icons.x}/>
-      </button>
-    </header>
+    <DialogHeader title="This street's link" on.close={on.close()}/>
     <p>"This browser wouldn't copy it, so copy it from here."</p>
     <textarea aria-label="Link" readonly autofocus value={address}></textarea>
   </Dialog>

@@ -41,17 +41,15 @@ view MyStreets(on.leave, on.edit: Design) {
     <ol>
       for entry in my_streets.entries key link.write(entry.design) {
         made = entry.design
-        is_current = arrival.current?.design() == made
-        <li id={if is_current { "current-street" }}>
-          <a
-            href={link.address(made)}
-            aria-current={if is_current { "page" }}
-            on.click={on.leave()}
-          >
-            <b class="made-name">{made.name}</b>
-            <Faces owners={made.layout.map(yard => yard.owner)}/>
-            <Stars count={progress.stars_on_layout(made.layout)}/>
-          </a>
+        <Card
+          title={made.name}
+          is_made
+          address={link.address(made)}
+          owners={made.layout.map(yard => yard.owner)}
+          stars={progress.stars_on_layout(made.layout)}
+          is_current={arrival.current?.design() == made}
+          on.leave={on.leave()}
+        >
           <div class="actions">
             <button class="ghost small" aria-label="Edit {made.name}" on.click={on.edit(made)}>
               "Edit"
@@ -64,7 +62,7 @@ view MyStreets(on.leave, on.edit: Design) {
               "Delete"
             </button>
           </div>
-        </li>
+        </Card>
       }
     </ol>
   </section>
@@ -97,19 +95,37 @@ view Streets(first: StreetNumber, last: StreetNumber, on.leave) {
   <ol start={first}>
     for number in first..=last {
       listing = town.listing_at(number)
-      <li id={if arrival.current == :numbered(number) { "current-street" }}>
-        <a
-          href={town.address(number)}
-          aria-current={if arrival.current == :numbered(number) { "page" }}
-          on.click={on.leave()}
-        >
-          <b>"{number}. {listing.name}"</b>
-          <Faces owners={listing.owners}/>
-          <Stars count={progress.stars_on(number)}/>
-        </a>
-      </li>
+      <Card
+        title="{number}. {listing.name}"
+        address={town.address(number)}
+        owners={listing.owners}
+        stars={progress.stars_on(number)}
+        is_current={arrival.current == :numbered(number)}
+        on.leave={on.leave()}
+      />
     }
   </ol>
+}
+
+// One street in the list. `children` go under its link.
+view Card(
+  title: Str,
+  address: Href,
+  owners: [Owner],
+  stars: Int,
+  is_current: Bool,
+  is_made: Bool = false,
+  children: view() = view() {},
+  on.leave,
+) {
+  <li id={if is_current { "current-street" }}>
+    <a href={address} aria-current={if is_current { "page" }} on.click={on.leave()}>
+      <b class.made-name={is_made}>{title}</b>
+      <Faces owners={owners}/>
+      <Stars count={stars}/>
+    </a>
+    children()
+  </li>
 }
 
 view Faces(owners: [Owner]) {
