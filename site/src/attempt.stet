@@ -226,7 +226,7 @@ pub fn Attempt.undo(edit self) -> Aim? {
 
   if not @can_undo() { return none }
   turn = @game.turns[@game.turns.size - 1]
-  (number, aim) = (turn.number, turn.trip.legs[0].aim)
+  (number, aim) = (turn.number, turn.trip.your_aim())
   @game = @earlier.pop() else panic("each throw has an earlier game")
   @chosen = number
   @is_playing_back = false

@@ -100,7 +100,7 @@ pub fn Game.throws(self) -> List<Throw> {
     result[i].number == turn.number and result[i].aim == turn.trip.legs[0].aim
   }
 
-  @turns.map(turn => Throw { number: turn.number, aim: turn.trip.legs[0].aim })
+  @turns.map(turn => Throw { number: turn.number, aim: turn.trip.your_aim() })
 }
 
 pub fn Game.has_kept_one(self, neighbor: Neighbor) -> Bool {

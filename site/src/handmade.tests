@@ -31,7 +31,7 @@ fn hits_the_shed(plan: Street, heft: Heft, leg: Leg) -> Bool {
 test "the medium one won't reach Mabel, but it reaches Gus" {
   plan = street_that_says("The medium one won't reach Mabel, but Gus is closer.")
   mediums = every_trip(plan).filter(made => made.heft == :medium)
-  finders = mediums.map(made => plan.owner_at(made.legs[0].to))
+  finders = mediums.map(made => plan.owner_at(made.first_stop()))
   expect finders.count(finder => finder == :neighbor(:mabel)) == 0
   expect finders.has(:neighbor(:gus))
 }
@@ -76,6 +76,6 @@ expect street_that_says("There's nothing in the way here").props.is_empty()
 test "the way to the right can begin on the left" {
   plan = street_that_says("Sometimes the way to the right begins on the left.")
   expect deliveries_of(plan, :giant).any(made => {
-    made.legs[0].to.x < plan.home().x < made.legs[made.legs.size - 1].to.x
+    made.first_stop().x < plan.home().x < made.legs[made.legs.size - 1].to.x
   })
 }

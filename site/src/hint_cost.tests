@@ -170,7 +170,7 @@ test "pressing Hint costs the third star just if a route is left, however soon i
   tab.press("h")
   tab.press("r")
   while game.basket().first() is some(next) {
-    aim = reach.good_trips(game, next)[0].legs[0].aim
+    aim = reach.good_trips(game, next)[0].your_aim()
     make_throw(tab, Throw { number: next, aim })
     expect game.throw(next, aim)
   }

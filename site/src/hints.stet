@@ -63,9 +63,9 @@ pub live good_trips: List<Trip> = if session.wants_hint
   []
 }
 
-pub live is_on_target = @good_trips.any(good => good.legs[0].to == session.your_flight.rest)
+pub live is_on_target = @good_trips.any(good => good.first_stop() == session.your_flight.rest)
 
 pub fn aim_for_me() {
-  good = @good_trips.first() else return
-  session.set_aim(good.legs[0].aim.angle, good.legs[0].aim.strength)
+  aim = @good_trips.first()?.your_aim() else return
+  session.set_aim(aim.angle, aim.strength)
 }

@@ -52,7 +52,7 @@ test "the binoculars agree with every trip once wishes are filled and neighbors 
 test "a zucchini can stop on the very edge of a trampoline, and no farther out" {
   game = Game(town.street_at(52))
   made = game.foresee(1, Aim { angle: -27, strength: 49 })
-  expect made.heft == :medium and made.legs[0].to == Spot { x: 117, height: 26 }
+  expect made.heft == :medium and made.first_stop() == Spot { x: 117, height: 26 }
   expect at(game, 1, each(43, 117)) != :blocked
   expect at(game, 1, each(42, 118)) == :blocked
 }

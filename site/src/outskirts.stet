@@ -3,7 +3,6 @@ import random { Rng }
 import ./neighbors { Neighbor }
 import ./routes { Reach }
 import ./street { Heft, Owner, Owners, Prop, PropKind, Street, Wish }
-import ./trip
 
 // Wishes are chosen by what these few angles can reach, which is quick, and leaves room for error.
 const sample_angles = [-45, -35, -25, -15, 15, 25, 35, 45]
@@ -87,10 +86,7 @@ fn hardest_wishes(plan: Street) -> List<Candidate> {
 
 // Whoever would throw a zucchini on could have kept it instead.
 fn candidates(plan: Street, reach: Reach, heft: Heft) -> List<Candidate> {
-  var chains = List<List<Neighbor>>()
-  for (size, _), aim in reach.aims {
-    if size == heft { chains.push(trip.follow(plan, heft, aim, [], []).passers()) }
-  }
+  chains = reach.chains(plan, heft)
 
   // A wish is no puzzle if most throws over the fence would fill it.
   most_landings = chains.count(chain => not chain.is_empty()) * 3 / 5

@@ -123,11 +123,11 @@ pub fn Reach.good_trips(self, game: Game, number: Int) -> List<Trip> {
 fn Reach.harmless_deliveries(self, game: Game, number: Int) -> List<Trip> {
   heft = game.crop[number].heft
   has_twin = game.basket().any(other => other != number and game.crop[other].heft == heft)
-  chains: List<Chain> = if has_twin { @chains(game, heft) } else { [] }
+  chains: List<Chain> = if has_twin { @distinct_chains(game.street, heft) } else { [] }
   var good = List<Trip>()
   for _, trips in @deliveries(game, number).group_by(delivery => delivery.ending) {
     var after = game
-    if after.throw(number, trips[0].legs[0].aim) and can_place_all(after, heft, chains) {
+    if after.throw(number, trips[0].your_aim()) and can_place_all(after, heft, chains) {
       good.extend(trips)
     }
   }
@@ -137,17 +137,22 @@ fn Reach.harmless_deliveries(self, game: Game, number: Int) -> List<Trip> {
 
 // The neighbors who would throw a zucchini on, in order, if nobody wanted it or knew it. Every real
 // trip is the start of one of these, so the orders of five twins can be tried without a flight.
-type Chain = List<Neighbor>
+pub type Chain = List<Neighbor>
 
-fn Reach.chains(self, game: Game, heft: Heft) -> List<Chain> {
+// There's one for each spot that you can hit with this size, so most come up many times.
+pub fn Reach.chains(self, plan: Street, heft: Heft) -> List<Chain> {
   var chains = List<Chain>()
   for (size, _), aim in @aims {
-    if size != heft { continue }
-    chain = trip.follow(game.street, heft, aim, [], []).passers()
-    if not chains.has(chain) { chains.push(chain) }
+    if size == heft { chains.push(trip.follow(plan, heft, aim, [], []).passers()) }
   }
 
   chains
+}
+
+fn Reach.distinct_chains(self, plan: Street, heft: Heft) -> List<Chain> {
+  var distinct = List<Chain>()
+  for chain in take @chains(plan, heft) { distinct.push_unique(chain) }
+  distinct
 }
 
 fn can_place_all(game: Game, heft: Heft, chains: [Chain]) -> Bool {
@@ -185,7 +190,7 @@ pub fn Reach.can_win(self, game: Game) -> Bool {
   Heft.all.all(heft => match game.basket().filter(number => game.crop[number].heft == heft) {
     [] => true
     [only] => not @deliveries(game, only).is_empty()
-    else => can_place_all(game, heft, @chains(game, heft))
+    else => can_place_all(game, heft, @distinct_chains(game.street, heft))
   })
 }
 

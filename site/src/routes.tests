@@ -24,7 +24,7 @@ test "each trip that's found really wins" {
   expect trips.size > 20
   for found in trips {
     var game = Game(relay_row)
-    expect game.throw(0, found.legs[0].aim) and game.standing() == :won
+    expect game.throw(0, found.your_aim()) and game.standing() == :won
   }
 }
 
@@ -42,7 +42,7 @@ test "a wish that's in the way has to be filled first" {
   var game = Game(Street { ..relay_row, wishes, crop: [:medium, :medium] })
   firsts = reach.good_trips(game, 0)
   expect firsts.all(found => found.keeper() == :june)
-  expect game.throw(0, firsts[0].legs[0].aim)
+  expect game.throw(0, firsts[0].your_aim())
   expect reach.good_trips(game, 1)[0].keeper() == :gus
 }
 

@@ -99,7 +99,7 @@ view YourAim() {
 
 // A blade of grass on each spot that a hint recommends.
 view GoldenGrass() {
-  spots = hints.good_trips.map(good => good.legs[0].to)
+  spots = hints.good_trips.map(good => good.first_stop())
 
   if spots.is_empty() { return }
 

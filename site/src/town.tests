@@ -38,7 +38,7 @@ fn expect_winnable(plan: Street) {
     trips = reach.good_trips(game, number)
     expect trips.size >= 25
     needs_help = needs_help or trips.all(found => found.legs.size > 1)
-    expect game.throw(number, trips[0].legs[0].aim)
+    expect game.throw(number, trips[0].your_aim())
   }
 
   expect game.standing() == :won and game.homecomings() == 0 and needs_help

@@ -9,6 +9,10 @@ pub type Ending = kept(Neighbor) | returned(Neighbor) | landed_home
 
 pub data Trip { heft: Heft, legs: List<Leg>, ending: Ending }
 
+// The first leg is always your own throw.
+pub fn Trip.your_aim(self) -> Aim { @legs[0].aim }
+pub fn Trip.first_stop(self) -> Spot { @legs[0].to }
+
 pub fn Trip.keeper(self) -> Neighbor? {
   claim every neighbor: Neighbor { (result == neighbor) == (@ending == :kept(neighbor)) }
 
